@@ -1,0 +1,17 @@
+# Notes
+
+## Open questions
+SPEC.md is silent on these. Each says what the package does today.
+- **Which part of a split entry gets its value?** Every part gets a copy, so that each spelling still finds what it found before. If the values are tallies, their total grows.
+- **Is a merge of equal values a collision?** Yes. Two tallies of 1 may have to become 2, and only the user knows.
+- **Does a lookup count as seeing a spelling?** No. Only storing under a spelling, or recording a use of it, does.
+
+## Rules that must always hold
+1. Two spellings reach the same entry exactly when their normalized forms are equal.
+2. The key that I'm shown is always a spelling that I supplied for that entry: the first, the latest or the most frequent, as I asked.
+3. Changing the normalization never discards a value unless I have settled that collision.
+4. The plan shows me every merge and every split, and what I approve is what happens.
+5. Looking at a plan, or having one refused, changes nothing in my map.
+6. Changing the normalization forgets none of my spellings, nor when and how often I used them.
+
+## Other rules
