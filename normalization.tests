@@ -1,0 +1,57 @@
+expect normalize([], " As Typed ") == " As Typed "
+
+test "the whitespace steps know Unicode's spaces" {
+  typed = "\u{a0} New\t\u{3000}York\n"
+  expect normalize([:trim], typed) == "New\t\u{3000}York"
+  expect normalize([:collapse_spaces], typed) == " New York "
+  expect normalize([:remove_spaces], typed) == "NewYork"
+}
+
+test "folding case goes beyond ASCII" {
+  expect normalize([:fold_case], each("Straße", "STRASSE")) == "strasse"
+  expect normalize([:fold_case], each("ΟΔΟΣ", "οδος")) == "οδοσ"
+}
+
+test "the normal forms join different encodings of a letter" {
+  expect normalize([:nfc], "cafe\u{301} ﬁ") == "caf\u{e9} ﬁ"
+  expect normalize([:nfkc], "cafe\u{301} ﬁＡ") == "caf\u{e9} fiA"
+}
+
+test "removing accents leaves the marks of other scripts alone" {
+  expect normalize([:remove_accents], "Crème bru\u{302}lée, Việt, οδός")
+    == "Creme brulee, Viet, οδος"
+  word = each("कुल", "กิน", "がぎ", "한글", "øł")
+  expect normalize([:remove_accents], word) == word
+}
+
+test "removing punctuation keeps symbols" {
+  expect normalize([:remove_punctuation], "¿«to-do_list»’s?") == "todolists"
+  expect normalize([:remove_punctuation], "C++ C# $5") == "C++ C $5"
+}
+
+test "replace makes one pass" {
+  expect normalize([:replace("&", " and ")], "R&D&c") == "R and D and c"
+  expect normalize([:replace("aa", "a")], "aaaaa") == "aaa"
+  expect normalize([:replace("", "x")], "ab") == "ab"
+}
+
+test "substitute replaces each of the listed characters" {
+  expect normalize([:substitute("-_–", " ")], "a-b_c–d—e") == "a b c d—e"
+  expect normalize([:substitute("'’", "")], "it's it’s") == "its its"
+  expect normalize([:substitute("ab", "ba")], "ab") == "baba"
+  expect normalize([:substitute("", "x")], "ab") == "ab"
+}
+
+test "steps run in the order given" {
+  expect normalize([:substitute("-", " "), :trim], "-a-") == "a"
+  expect normalize([:trim, :substitute("-", " ")], "-a-") == " a "
+}
+
+test "padding and ASCII capitals never matter after trim and fold_case" (text: Text) {
+  steps: List<Step> = [:trim, :fold_case]
+  expect normalize(steps, " {text.upper_ascii()}\t") == normalize(steps, text)
+}
+
+test "collapsing and trimming leaves the words, one space apart" (text: Text) {
+  expect normalize([:collapse_spaces, :trim], text) == unicode.words(text).join(" ")
+}
