@@ -15,3 +15,4 @@ SPEC.md is silent on these. Each says what the package does today.
 6. Changing the normalization forgets none of my spellings, nor when and how often I used them.
 
 ## Other rules
+- If several spellings are the most frequent, the one that was seen first is displayed.

@@ -1,0 +1,70 @@
+// When and how often each of an entry's spellings was used, and which of them to display.
+
+// If several spellings are the most frequent, the one that was seen first is displayed.
+pub type Display = first | latest | most_frequent
+
+// A map numbers the uses of all its spellings in one sequence, so two spellings can be compared
+// even if they only came to share an entry later.
+pub data Usage { count: Int, first_use: Int, latest_use: Int }
+
+// Each of an entry's spellings, with its usage.
+pub type History = Map<Text, Usage>
+
+pub data Spelling { text: Text, count: Int }
+
+pub fn record(edit history: History, spelling: Str, use_number: Int) {
+  claim history.get(spelling) is some(now)
+    and now.latest_use == use_number
+    and if (old history).get(spelling) is some(was) {
+      now.count == was.count + 1 and now.first_use == was.first_use
+    } else {
+      now.count == 1 and now.first_use == use_number
+    }
+
+  claim every other: Text {
+    other == spelling or history.get(other) == (old history).get(other)
+  }
+
+  unused = Usage { count: 0, first_use: use_number, latest_use: use_number }
+  edit usage = history.get_or_insert(spelling, unused)
+  usage.count += 1
+  usage.latest_use = use_number
+}
+
+pub fn displayed(history: History, display: Display) -> Str {
+  require history.size > 0
+  claim history.get(result) is some(shown) and every _, other in history {
+    match display {
+      :first => shown.first_use <= other.first_use
+      :latest => shown.latest_use >= other.latest_use
+      :most_frequent => shown.count > other.count
+        or (shown.count == other.count and shown.first_use <= other.first_use)
+    }
+  }
+
+  var best = 0
+  for at in 1..history.size {
+    invariant 0 <= best < at
+    invariant every earlier in 0..at {
+      not display.prefers(history.value_at(earlier), history.value_at(best))
+    }
+
+    if display.prefers(history.value_at(at), history.value_at(best)) { best = at }
+  }
+
+  history.key_at(best)
+}
+
+fn Display.prefers(self, one: Usage, other: Usage) -> Bool {
+  match self {
+    :most_frequent if one.count != other.count => one.count > other.count
+    :first | :most_frequent => one.first_use < other.first_use
+    :latest => one.latest_use > other.latest_use
+  }
+}
+
+pub fn oldest_first(history: History) -> List<Spelling> {
+  var seen = history.entry_list()
+  seen.sort_by(each => each.value.first_use)
+  seen.map(each => Spelling { text: each.key, count: each.value.count })
+}
