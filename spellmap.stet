@@ -2,9 +2,112 @@
 
 pub module
 
+import ./entries { Entries, Entry, are_filed_by, were_used_before }
+import ./history { Usage }
 import ./normalization
 
 pub type Step = normalization.Step
+pub type Display = history.Display
+pub type Spelling = history.Spelling
 
 // Returns the normalized form of a spelling, by running each step once, in order.
 pub fn normalize(steps: [Step], spelling: Str) -> Text { normalization.normalize(steps, spelling) }
+
+pub type SpellMap<V: Owned> {
+  pub readonly steps: List<Step>,
+  // Which spelling is an entry's key. It can be changed at any time.
+  pub display: Display,
+  entries: Entries<V>,
+  next_use: Int,
+}
+  claim are_filed_by(@entries, @steps)
+  claim were_used_before(@entries, @next_use)
+
+pub fn SpellMap.new(take steps: List<Step>, display: Display = :first) -> SpellMap<V> {
+  claim result.size() == 0 and result.steps == old steps and result.display == display
+
+  SpellMap { steps, display, entries: Map(), next_use: 0 }
+}
+
+// Returns the number of entries.
+pub fn SpellMap.size(self) -> Size { @entries.size }
+
+pub fn SpellMap.form_of(self, spelling: Str) -> Text { normalization.normalize(@steps, spelling) }
+
+// Returns the value itself, so "if edit map.get(spelling) is some(value)" can change it in place. A
+// lookup doesn't count as a use of the spelling.
+pub fn SpellMap.get(self, spelling: Str) -> edit V? {
+  edit entry = try @entries.get(@form_of(spelling))
+  entry.value
+}
+
+pub fn SpellMap.has(self, spelling: Str) -> Bool {
+  claim result == (@get(spelling) is not none)
+
+  @entries.has(@form_of(spelling))
+}
+
+// Stores a value and records a use of the spelling. Returns the value that it replaced.
+pub fn SpellMap.put(edit self, spelling: Str, take value: V) -> ignorable V? {
+  claim identical(result, (old self).get(spelling))
+
+  // The value is reached by exactly the spellings that have the same normalized form.
+  claim every other: Text {
+    if @form_of(other) == @form_of(spelling) {
+      identical(@get(other), some(old value))
+    } else {
+      identical(@get(other), (old self).get(other))
+    }
+  }
+
+  claim @has_recorded(spelling, old self)
+
+  form = @form_of(spelling)
+  var replaced: V? = none
+  if edit @entries.get(form) is some(entry) {
+    replaced = replace(edit entry.value, value)
+  } else {
+    @entries[form] = Entry { history: Map(), value }
+  }
+
+  history.record(edit @entries[form].history, spelling, @next_use)
+  @next_use += 1
+  replaced
+}
+
+// Returns the key to display for the entry that a spelling reaches.
+pub fn SpellMap.key(self, spelling: Str) -> Str? {
+  claim (result is not none) == @has(spelling)
+
+  // The key is a spelling that was supplied for this same entry.
+  claim if result is some(key) {
+    @usage(key) is not none and @form_of(key) == @form_of(spelling)
+  }
+
+  entry = try @entries.get(@form_of(spelling))
+  history.displayed(entry.history, @display)
+}
+
+// Returns all the spellings of the entry that this one reaches, oldest first.
+pub fn SpellMap.spellings(self, spelling: Str) -> List<Spelling> {
+  entry = @entries.get(@form_of(spelling)) else return []
+  history.oldest_first(entry.history)
+}
+
+// The claims above are written in terms of these definitions.
+
+// What the map remembers of this exact spelling.
+spec fn SpellMap.usage(self, spelling: Str) -> Usage? {
+  entry = try @entries.get(@form_of(spelling))
+  entry.history.get(spelling)
+}
+
+// The map remembers one more use of this spelling, as its latest, and nothing new of any other.
+spec fn SpellMap.has_recorded(self, spelling: Str, before: SpellMap<V>) -> Bool {
+  @steps == before.steps
+    and @usage(spelling) is some(usage)
+    and usage.count == (before.usage(spelling)?.count else 0) + 1
+    and usage.first_use == (before.usage(spelling)?.first_use else before.next_use)
+    and usage.latest_use == before.next_use
+    and every other: Text { other == spelling or @usage(other) == before.usage(other) }
+}

@@ -1,0 +1,24 @@
+// How a map stores its entries.
+
+import ./history { History }
+import ./normalization { Step, normalize }
+
+pub data Entry<V: Owned> { history: History, value: V }
+
+// Each entry, under the normalized form that its spellings share.
+pub type Entries<V: Owned> = Map<Text, Entry<V>>
+
+// Every entry has a spelling, and every spelling is in the entry for its normalized form.
+pub spec fn are_filed_by<V: Owned>(entries: Entries<V>, steps: [Step]) -> Bool {
+  every form, entry in entries {
+    entry.history.size > 0
+      and every spelling, _ in entry.history { normalize(steps, spelling) == form }
+  }
+}
+
+// Every recorded use has a lower number than this one.
+pub spec fn were_used_before<V: Owned>(entries: Entries<V>, use_number: Int) -> Bool {
+  every _, entry in entries {
+    every _, usage in entry.history { usage.first_use <= usage.latest_use < use_number }
+  }
+}
