@@ -68,3 +68,10 @@ pub fn oldest_first(history: History) -> List<Spelling> {
   seen.sort_by(each => each.value.first_use)
   seen.map(each => Spelling { text: each.key, count: each.value.count })
 }
+
+// Returns the number of the earliest use of any of the spellings.
+pub fn first_use(history: History) -> Int {
+  require history.size > 0
+
+  history[displayed(history, :first)].first_use
+}

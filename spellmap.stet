@@ -23,6 +23,8 @@ pub type SpellMap<V: Owned> {
   claim are_filed_by(@entries, @steps)
   claim were_used_before(@entries, @next_use)
 
+pub data Item<V: Owned> { key: Str, value: read V }
+
 pub fn SpellMap.new(take steps: List<Step>, display: Display = :first) -> SpellMap<V> {
   claim result.size() == 0 and result.steps == old steps and result.display == display
 
@@ -75,6 +77,61 @@ pub fn SpellMap.put(edit self, spelling: Str, take value: V) -> ignorable V? {
   replaced
 }
 
+// Records a use of the spelling and returns its entry's value, which can be changed in place. If
+// there's no such entry, one is first added with the value given.
+pub fn SpellMap.get_or_insert(edit self, spelling: Str, take value: V) -> edit V {
+  form = @use_or_insert(spelling, value)
+  @entries[form].value
+}
+
+// Does all of get_or_insert but lend the value, and returns the entry's form.
+fn SpellMap.use_or_insert(edit self, spelling: Str, take value: V) -> Text {
+  claim result == @form_of(spelling) and @entries.has(result)
+  claim every other: Text {
+    if @form_of(other) == result and not (old self).has(spelling) {
+      identical(@get(other), some(old value))
+    } else {
+      identical(@get(other), (old self).get(other))
+    }
+  }
+
+  claim @has_recorded(spelling, old self)
+
+  form = @form_of(spelling)
+  edit entry = @entries.get_or_insert(form, Entry { history: Map(), value })
+  history.record(edit entry.history, spelling, @next_use)
+  @next_use += 1
+  form
+}
+
+// Records a use of a spelling without storing a value, as when someone searches for it. If it
+// reaches no entry, this records nothing and returns false.
+pub fn SpellMap.record_use(edit self, spelling: Str) -> ignorable Bool {
+  claim result == (old self).has(spelling)
+  claim if result { @has_recorded(spelling, old self) } else { identical(self, old self) }
+  claim every other: Text { identical(@get(other), (old self).get(other)) }
+
+  edit entry = @entries.get(@form_of(spelling)) else return false
+  history.record(edit entry.history, spelling, @next_use)
+  @next_use += 1
+  true
+}
+
+// Removes the entry that a spelling reaches, with all of its spellings, and returns its value.
+pub fn SpellMap.remove(edit self, spelling: Str) -> ignorable V? {
+  claim identical(result, (old self).get(spelling)) and @steps == old @steps
+  claim every other: Text {
+    if @form_of(other) == @form_of(spelling) {
+      not @has(other)
+    } else {
+      identical(@get(other), (old self).get(other)) and @usage(other) == (old self).usage(other)
+    }
+  }
+
+  entry = try @entries.swap_remove(@form_of(spelling))
+  take entry.value
+}
+
 // Returns the key to display for the entry that a spelling reaches.
 pub fn SpellMap.key(self, spelling: Str) -> Str? {
   claim (result is not none) == @has(spelling)
@@ -92,6 +149,18 @@ pub fn SpellMap.key(self, spelling: Str) -> Str? {
 pub fn SpellMap.spellings(self, spelling: Str) -> List<Spelling> {
   entry = @entries.get(@form_of(spelling)) else return []
   history.oldest_first(entry.history)
+}
+
+// Returns each entry's key and value, oldest entry first. Neither is copied.
+pub fn SpellMap.items(self) -> List<Item<V>> {
+  var dated = List<(Int, Item<V>)>()
+  for _, entry in @entries {
+    item = Item { key: history.displayed(entry.history, @display), value: entry.value }
+    dated.push((history.first_use(entry.history), item))
+  }
+
+  dated.sort_by_int(((first_use, _)) => first_use)
+  dated.map(((_, item)) => item)
 }
 
 // The claims above are written in terms of these definitions.

@@ -39,3 +39,35 @@ test "a spelling is normalized once, even if a second pass would change it" {
   map.put("aa", 2)
   expect map.get("aaa") == 4 and map.get("a") == 2
 }
+
+test "get_or_insert keeps a tally, and counts each use" {
+  var map = caseless()
+  for spelling in ["Go", "go", "Go"] { map.get_or_insert(spelling, 0) += 1 }
+  expect map.get("GO") == 3
+  expect map.spellings("GO")
+    == [Spelling { text: "Go", count: 2 }, Spelling { text: "go", count: 1 }]
+}
+
+test "record_use adds a spelling, but never an entry" {
+  var map = SpellMap<Int>.new([:fold_case], :latest)
+  map.put("Go", 1)
+  expect map.record_use("GO") and not map.record_use("Zig")
+  expect map.key("go") == "GO" and map.get("go") == 1 and map.size() == 1
+}
+
+test "a removed entry's spellings are forgotten, and the others stay in order" {
+  var map = caseless()
+  for number, spelling in ["A", "B", "C"] { map.put(spelling, number) }
+  expect map.remove("a") == 0 and map.remove("a") is none
+  map.put("a", 3)
+  expect map.items().map(item => "{item.key}={item.value}") == ["B=1", "C=2", "a=3"]
+}
+
+unique type Ticket { seat: Int }
+
+test "a value needn't be one that can be copied" {
+  var map = SpellMap<Ticket>.new([:fold_case])
+  expect map.put("Ann", Ticket { seat: 7 }) is none
+  expect map.items().map(item => item.value.seat) == [7]
+  expect map.remove("ann")?.seat == 7
+}
