@@ -18,3 +18,4 @@ SPEC.md is silent on these. Each says what the package does today.
 - If several spellings are the most frequent, the one that was seen first is displayed.
 - Any text is a spelling. Those that normalize to the empty text share an entry like any other.
 - Removing an entry forgets its spellings, so storing under one again starts a new history.
+- A plan only covers spellings that were recorded. One that was only looked up may reach another entry afterward, or none.

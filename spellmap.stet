@@ -5,10 +5,14 @@ pub module
 import ./entries { Entries, Entry, are_filed_by, were_used_before }
 import ./history { Usage }
 import ./normalization
+import ./plans { make_plan, shows_values, would_merge, would_split }
 
 pub type Step = normalization.Step
 pub type Display = history.Display
 pub type Spelling = history.Spelling
+pub type Plan<V: Owned> = plans.Plan<V>
+pub type Candidate<V: Owned> = plans.Candidate<V>
+pub type Part = plans.Part
 
 // Returns the normalized form of a spelling, by running each step once, in order.
 pub fn normalize(steps: [Step], spelling: Str) -> Text { normalization.normalize(steps, spelling) }
@@ -161,6 +165,22 @@ pub fn SpellMap.items(self) -> List<Item<V>> {
 
   dated.sort_by_int(((first_use, _)) => first_use)
   dated.map(((_, item)) => item)
+}
+
+// Previews the merges and splits that these steps would cause, and changes nothing.
+pub fn SpellMap.plan<V: Owned + Copy>(self, steps: [Step]) -> Plan<V> {
+  claim result.steps == steps
+  claim every form: Text {
+    result.merges.has(form) == would_merge(@entries, steps, form)
+  }
+
+  claim every form: Text {
+    result.splits.has(form) == would_split(@entries, steps, form)
+  }
+
+  claim shows_values(result.merges, @entries, steps)
+
+  make_plan(@entries, steps)
 }
 
 // The claims above are written in terms of these definitions.

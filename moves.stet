@@ -1,0 +1,55 @@
+// Works out where a new normalization would send each spelling.
+
+import ./entries { Entries }
+import ./history { Usage }
+import ./normalization { Step, normalize }
+
+pub data Move { spelling: Text, usage: Usage, old_form: Text, new_form: Text }
+
+// Returns a move for every spelling, oldest first, so that a plan doesn't depend on the order in
+// which the entries happen to be stored.
+pub fn list_moves<V: Owned>(entries: Entries<V>, steps: [Step]) -> List<Move> {
+  claim are_moves_of(result, entries, steps)
+
+  var moves = List<Move>()
+  for old_form, entry in entries {
+    for spelling, usage in entry.history {
+      moves.push(Move { spelling, usage, old_form, new_form: normalize(steps, spelling) })
+    }
+  }
+
+  moves.sort_by_int(move => move.usage.first_use)
+  moves
+}
+
+pub fn by_old_form(moves: [Move]) -> Map<Text, List<Move>> {
+  claim every move in moves { result.get(move.old_form) is some(group) and group.has(move) }
+  claim every form, group in result {
+    every move in group { move.old_form == form and moves.has(move) }
+  }
+
+  moves.group_by(move => move.old_form)
+}
+
+pub fn by_new_form(moves: [Move]) -> Map<Text, List<Move>> {
+  claim every move in moves { result.get(move.new_form) is some(group) and group.has(move) }
+  claim every form, group in result {
+    group.size > 0 and every move in group { move.new_form == form and moves.has(move) }
+  }
+
+  moves.group_by(move => move.new_form)
+}
+
+// Every move is that of a stored spelling, and every stored spelling has a move.
+pub spec fn are_moves_of<V: Owned>(moves: [Move], entries: Entries<V>, steps: [Step]) -> Bool {
+  (every move in moves {
+    entries.get(move.old_form) is some(entry)
+      and entry.history.get(move.spelling) == move.usage
+      and move.new_form == normalize(steps, move.spelling)
+  })
+    and every form, entry in entries {
+      every spelling, _ in entry.history {
+        any move in moves { move.spelling == spelling and move.old_form == form }
+      }
+    }
+}

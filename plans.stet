@@ -1,0 +1,156 @@
+// The merges and splits that a new normalization would cause.
+
+import ./entries { Entries }
+import ./history { History }
+import ./moves { Move, by_new_form, by_old_form, list_moves }
+import ./normalization { Step, normalize }
+
+// One of the entries in a merge, with those of its spellings that would join the merged entry.
+pub data Candidate<V: Owned> { spellings: List<Text>, value: V }
+
+// Those of an entry's spellings that would stay together in a split, and their new form.
+pub data Part { form: Text, spellings: List<Text> }
+
+// The entries that would collide, under the new form that they'd share.
+pub type Merges<V: Owned> = Map<Text, List<Candidate<V>>>
+
+// The parts that each entry would split into, under the form that it has now.
+pub type Splits = Map<Text, List<Part>>
+
+// Everything in a plan is listed oldest first. An entry can be in a split and in merges at once.
+pub type Plan<V: Owned> {
+  pub readonly steps: List<Step>,
+  pub readonly merges: Merges<V>,
+  pub readonly splits: Splits,
+}
+
+pub fn make_plan<V: Owned + Copy>(entries: Entries<V>, steps: [Step]) -> Plan<V> {
+  claim result.steps == steps
+  claim every form: Text { result.merges.has(form) == would_merge(entries, steps, form) }
+  claim every form: Text { result.splits.has(form) == would_split(entries, steps, form) }
+  claim shows_values(result.merges, entries, steps)
+
+  moves = list_moves(entries, steps)
+  prove every form: Text { meet_at(moves, form) == would_merge(entries, steps, form) }
+  prove every form: Text { part_at(moves, form) == would_split(entries, steps, form) }
+  Plan { steps, merges: find_merges(entries, moves), splits: find_splits(moves) }
+}
+
+fn find_merges<V: Owned + Copy>(entries: Entries<V>, moves: [Move]) -> Merges<V> {
+  claim every form: Text { result.has(form) == meet_at(moves, form) }
+  claim every move in moves {
+    if result.get(move.new_form) is some(candidates) and entries.get(move.old_form) is some(entry) {
+      offers(candidates, move.spelling, entry.value)
+    }
+  }
+
+  var merges: Merges<V> = Map()
+  groups = by_new_form(moves)
+  for form, arriving in groups {
+    invariant every done: Text {
+      merges.has(done) == (groups.has(done) and not _rest.has(done) and meet_at(moves, done))
+    }
+
+    prove meet_at(moves, form) == arriving.any(move => move.old_form != arriving[0].old_form)
+    if arriving.any(move => move.old_form != arriving[0].old_form) {
+      merges[form] = list_candidates(entries, arriving)
+    }
+  }
+
+  merges
+}
+
+fn list_candidates<V: Owned + Copy>(entries: Entries<V>, arriving: [Move]) -> List<Candidate<V>> {
+  claim every move in arriving {
+    if entries.get(move.old_form) is some(entry) { offers(result, move.spelling, entry.value) }
+  }
+
+  by_old_form(arriving).map((form, moves) => {
+    Candidate { spellings: moves.map(move => move.spelling), value: entries[form].value }
+  })
+}
+
+fn find_splits(moves: [Move]) -> Splits {
+  claim every form: Text { result.has(form) == part_at(moves, form) }
+
+  var splits: Splits = Map()
+  groups = by_old_form(moves)
+  for form, leaving in groups {
+    invariant every done: Text {
+      splits.has(done) == (groups.has(done) and not _rest.has(done) and part_at(moves, done))
+    }
+
+    prove part_at(moves, form) == leaving.any(move => move.new_form != leaving[0].new_form)
+    if leaving.any(move => move.new_form != leaving[0].new_form) {
+      splits[form] = list_parts(leaving)
+    }
+  }
+
+  splits
+}
+
+fn list_parts(leaving: [Move]) -> List<Part> {
+  leaving
+    .group_by(move => move.new_form)
+    .map((form, moves) => { Part { form, spellings: moves.map(move => move.spelling) } })
+}
+
+// The claims above are written in terms of these definitions.
+
+// Spellings of two different entries would both get this new form.
+pub spec fn would_merge<V: Owned>(entries: Entries<V>, steps: [Step], form: Str) -> Bool {
+  any one_form, one in entries {
+    any other_form, other in entries {
+      one_form != other_form
+        and would_reach(one.history, steps, form)
+        and would_reach(other.history, steps, form)
+    }
+  }
+}
+
+spec fn would_reach(history: History, steps: [Step], form: Str) -> Bool {
+  any spelling, _ in history { normalize(steps, spelling) == form }
+}
+
+// Two spellings of the entry that has this form now would get different ones.
+pub spec fn would_split<V: Owned>(entries: Entries<V>, steps: [Step], form: Str) -> Bool {
+  entries.get(form) is some(entry) and any one, _ in entry.history {
+    any other, _ in entry.history { normalize(steps, one) != normalize(steps, other) }
+  }
+}
+
+// Each merge shows every spelling that would join it, with the value that it has now.
+pub spec fn shows_values<V: Owned>(merges: Merges<V>, entries: Entries<V>, steps: [Step]) -> Bool {
+  every _, entry in entries {
+    every spelling, _ in entry.history {
+      if merges.get(normalize(steps, spelling)) is some(candidates) {
+        offers(candidates, spelling, entry.value)
+      }
+    }
+  }
+}
+
+// One of the candidates shows this spelling with this value.
+spec fn offers<V: Owned>(candidates: [Candidate<V>], spelling: Str, value: V) -> Bool {
+  any candidate in candidates {
+    candidate.spellings.has(spelling) and identical(candidate.value, value)
+  }
+}
+
+// Moves from different entries arrive at this new form.
+spec fn meet_at(moves: [Move], form: Str) -> Bool {
+  any one in moves {
+    any other in moves {
+      one.new_form == form and other.new_form == form and one.old_form != other.old_form
+    }
+  }
+}
+
+// Moves leave this old form for different entries.
+spec fn part_at(moves: [Move], form: Str) -> Bool {
+  any one in moves {
+    any other in moves {
+      one.old_form == form and other.old_form == form and one.new_form != other.new_form
+    }
+  }
+}
