@@ -22,10 +22,20 @@ pub type Plan<V: Owned> {
   pub readonly steps: List<Step>,
   pub readonly merges: Merges<V>,
   pub readonly splits: Splits,
+  // The value that the user has chosen for each merge so far.
+  pub readonly settled: Map<Text, V>,
+}
+  claim every form, _ in @settled { @merges.has(form) }
+
+// The plan has no merge with this form or spelling.
+pub data NoSuchMerge { name: Text }
+
+NoSuchMerge is Shown {
+  fn text(self) -> Text { "the plan has no merge for \"{@name}\"" }
 }
 
 pub fn make_plan<V: Owned + Copy>(entries: Entries<V>, steps: [Step]) -> Plan<V> {
-  claim result.steps == steps
+  claim result.steps == steps and result.settled.is_empty()
   claim every form: Text { result.merges.has(form) == would_merge(entries, steps, form) }
   claim every form: Text { result.splits.has(form) == would_split(entries, steps, form) }
   claim shows_values(result.merges, entries, steps)
@@ -33,7 +43,43 @@ pub fn make_plan<V: Owned + Copy>(entries: Entries<V>, steps: [Step]) -> Plan<V>
   moves = list_moves(entries, steps)
   prove every form: Text { meet_at(moves, form) == would_merge(entries, steps, form) }
   prove every form: Text { part_at(moves, form) == would_split(entries, steps, form) }
-  Plan { steps, merges: find_merges(entries, moves), splits: find_splits(moves) }
+  Plan { steps, merges: find_merges(entries, moves), splits: find_splits(moves), settled: Map() }
+}
+
+// Settles the merge that has this form, by choosing the merged entry's value. It replaces any
+// earlier choice.
+pub fn Plan.settle(edit self, form: Str, take value: V) fails NoSuchMerge {
+  claim succeeds == (old @merges).has(form)
+  claim if succeeds { @has_settled(form, old value, old self) } else { identical(self, old self) }
+
+  if not @merges.has(form) { fail NoSuchMerge { name: form } }
+  @settled[form] = value
+}
+
+// Settles the merge that lists this exact spelling, by keeping the value that the spelling has now.
+pub fn Plan.keep<V: Owned + Copy>(edit self, spelling: Str) fails NoSuchMerge {
+  form = normalize(@steps, spelling)
+  candidates = @merges.get(form) else fail NoSuchMerge { name: spelling }
+  kept = candidates.first_where(candidate => candidate.spellings.has(spelling))
+    else fail NoSuchMerge { name: spelling }
+  @settle(form, kept.value)
+}
+
+// Calls decide with the candidates of each unsettled merge. It returns the merged entry's value, or
+// none to leave that merge unsettled.
+pub fn Plan.settle_with(edit self, decide: fn([Candidate<V>]) -> V?) {
+  for form in @unsettled() {
+    if decide(@merges[form]) is some(value) { @settled[form] = value }
+  }
+}
+
+// Returns the forms of the merges that still have to be settled.
+pub fn Plan.unsettled(self) -> List<Text> {
+  claim every form: Text {
+    result.has(form) == (@merges.has(form) and not @settled.has(form))
+  }
+
+  @merges.keys().filter(form => not @settled.has(form))
 }
 
 fn find_merges<V: Owned + Copy>(entries: Entries<V>, moves: [Move]) -> Merges<V> {
@@ -96,6 +142,13 @@ fn list_parts(leaving: [Move]) -> List<Part> {
 }
 
 // The claims above are written in terms of these definitions.
+
+// This merge is now settled with this value, and every other is as it was.
+spec fn Plan.has_settled(self, form: Str, value: V, before: Plan<V>) -> Bool {
+  identical(@settled.get(form), some(value)) and every other: Text {
+    other == form or identical(@settled.get(other), before.settled.get(other))
+  }
+}
 
 // Spellings of two different entries would both get this new form.
 pub spec fn would_merge<V: Owned>(entries: Entries<V>, steps: [Step], form: Str) -> Bool {

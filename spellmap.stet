@@ -13,6 +13,7 @@ pub type Spelling = history.Spelling
 pub type Plan<V: Owned> = plans.Plan<V>
 pub type Candidate<V: Owned> = plans.Candidate<V>
 pub type Part = plans.Part
+pub type NoSuchMerge = plans.NoSuchMerge
 
 // Returns the normalized form of a spelling, by running each step once, in order.
 pub fn normalize(steps: [Step], spelling: Str) -> Text { normalization.normalize(steps, spelling) }
@@ -169,7 +170,7 @@ pub fn SpellMap.items(self) -> List<Item<V>> {
 
 // Previews the merges and splits that these steps would cause, and changes nothing.
 pub fn SpellMap.plan<V: Owned + Copy>(self, steps: [Step]) -> Plan<V> {
-  claim result.steps == steps
+  claim result.steps == steps and result.settled.is_empty()
   claim every form: Text {
     result.merges.has(form) == would_merge(@entries, steps, form)
   }

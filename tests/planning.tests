@@ -1,5 +1,5 @@
 // These tests see only what a user of the package does.
-import spellmap { Candidate, Part, SpellMap, Step }
+import spellmap { Candidate, NoSuchMerge, Part, SpellMap, Step }
 
 // Stores 1 under the first spelling, 2 under the second, and so on.
 fn numbered(steps: [Step], spellings: [Str]) -> SpellMap<Int> {
@@ -38,4 +38,36 @@ test "one part of a split can merge with another entry" {
 test "entries that trade forms neither merge nor split" {
   plan = numbered([], ["a", "b"]).plan([:replace("a", "_"), :replace("b", "a"), :replace("_", "b")])
   expect plan.merges.is_empty() and plan.splits.is_empty()
+}
+
+test "a merge is settled by keeping a value or giving a new one, and the last choice stands" {
+  var plan = numbered([], ["Go", "go", "Zig", "ZIG"]).plan([:fold_case])
+  expect plan.unsettled() == ["go", "zig"]
+  plan.keep("ZIG")
+  expect plan.unsettled() == ["go"]
+  plan.keep("Go")
+  plan.settle("go", 99)
+  expect plan.unsettled() == [] and plan.settled["go"] == 99 and plan.settled["zig"] == 4
+}
+
+test "only a merge that's in the plan can be settled" {
+  var plan = numbered([], ["Go", "go", "Zig"]).plan([:fold_case])
+  expect plan.settle("zig", 0) fails NoSuchMerge { name: "zig" }
+  expect plan.keep("Zig") fails NoSuchMerge { name: "Zig" }
+
+  // This has the merge's form, but doesn't say whose value to keep.
+  expect plan.keep("GO") fails NoSuchMerge { name: "GO" }
+  expect plan.settled.is_empty()
+}
+
+test "settle_with leaves alone what's settled, and what it declines" {
+  var plan = numbered([], ["a", "A", "b", "B", "cc", "Cc", "CC"]).plan([:fold_case])
+  plan.keep("a")
+  plan.settle_with(candidates => if candidates.size == 2 {
+    candidates.sum(each => each.value)
+  } else {
+    none
+  })
+
+  expect plan.settled["a"] == 1 and plan.settled["b"] == 7 and plan.unsettled() == ["cc"]
 }
