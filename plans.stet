@@ -36,9 +36,7 @@ NoSuchMerge is Shown {
 
 pub fn make_plan<V: Owned + Copy>(entries: Entries<V>, steps: [Step]) -> Plan<V> {
   claim result.steps == steps and result.settled.is_empty()
-  claim every form: Text { result.merges.has(form) == would_merge(entries, steps, form) }
-  claim every form: Text { result.splits.has(form) == would_split(entries, steps, form) }
-  claim shows_values(result.merges, entries, steps)
+  claim describes(result, entries)
 
   moves = list_moves(entries, steps)
   prove every form: Text { meet_at(moves, form) == would_merge(entries, steps, form) }
@@ -143,6 +141,26 @@ fn list_parts(leaving: [Move]) -> List<Part> {
 
 // The claims above are written in terms of these definitions.
 
+// The plan has exactly the merges and splits that these entries would undergo, and shows the values
+// that are at stake.
+pub spec fn describes<V: Owned>(plan: Plan<V>, entries: Entries<V>) -> Bool {
+  (every form: Text {
+    plan.merges.has(form) == would_merge(entries, plan.steps, form)
+  })
+    and (every form: Text {
+      plan.splits.has(form) == would_split(entries, plan.steps, form)
+    })
+    and shows_values(plan.merges, entries, plan.steps)
+}
+
+// The user has settled a merge that showed this spelling with this value.
+pub spec fn Plan.gives_up(self, spelling: Str, value: V) -> Bool {
+  form = normalize(@steps, spelling)
+  @settled.has(form)
+    and @merges.get(form) is some(candidates)
+    and offers(candidates, spelling, value)
+}
+
 // This merge is now settled with this value, and every other is as it was.
 spec fn Plan.has_settled(self, form: Str, value: V, before: Plan<V>) -> Bool {
   identical(@settled.get(form), some(value)) and every other: Text {
@@ -151,7 +169,7 @@ spec fn Plan.has_settled(self, form: Str, value: V, before: Plan<V>) -> Bool {
 }
 
 // Spellings of two different entries would both get this new form.
-pub spec fn would_merge<V: Owned>(entries: Entries<V>, steps: [Step], form: Str) -> Bool {
+spec fn would_merge<V: Owned>(entries: Entries<V>, steps: [Step], form: Str) -> Bool {
   any one_form, one in entries {
     any other_form, other in entries {
       one_form != other_form
@@ -166,14 +184,14 @@ spec fn would_reach(history: History, steps: [Step], form: Str) -> Bool {
 }
 
 // Two spellings of the entry that has this form now would get different ones.
-pub spec fn would_split<V: Owned>(entries: Entries<V>, steps: [Step], form: Str) -> Bool {
+spec fn would_split<V: Owned>(entries: Entries<V>, steps: [Step], form: Str) -> Bool {
   entries.get(form) is some(entry) and any one, _ in entry.history {
     any other, _ in entry.history { normalize(steps, one) != normalize(steps, other) }
   }
 }
 
 // Each merge shows every spelling that would join it, with the value that it has now.
-pub spec fn shows_values<V: Owned>(merges: Merges<V>, entries: Entries<V>, steps: [Step]) -> Bool {
+spec fn shows_values<V: Owned>(merges: Merges<V>, entries: Entries<V>, steps: [Step]) -> Bool {
   every _, entry in entries {
     every spelling, _ in entry.history {
       if merges.get(normalize(steps, spelling)) is some(candidates) {

@@ -2,10 +2,11 @@
 
 pub module
 
+import ./applying { carry_out, is_ready, keeps_values }
 import ./entries { Entries, Entry, are_filed_by, were_used_before }
 import ./history { Usage }
 import ./normalization
-import ./plans { make_plan, shows_values, would_merge, would_split }
+import ./plans { describes, make_plan }
 
 pub type Step = normalization.Step
 pub type Display = history.Display
@@ -14,6 +15,7 @@ pub type Plan<V: Owned> = plans.Plan<V>
 pub type Candidate<V: Owned> = plans.Candidate<V>
 pub type Part = plans.Part
 pub type NoSuchMerge = plans.NoSuchMerge
+pub type Refusal = applying.Refusal
 
 // Returns the normalized form of a spelling, by running each step once, in order.
 pub fn normalize(steps: [Step], spelling: Str) -> Text { normalization.normalize(steps, spelling) }
@@ -171,17 +173,40 @@ pub fn SpellMap.items(self) -> List<Item<V>> {
 // Previews the merges and splits that these steps would cause, and changes nothing.
 pub fn SpellMap.plan<V: Owned + Copy>(self, steps: [Step]) -> Plan<V> {
   claim result.steps == steps and result.settled.is_empty()
-  claim every form: Text {
-    result.merges.has(form) == would_merge(@entries, steps, form)
-  }
-
-  claim every form: Text {
-    result.splits.has(form) == would_split(@entries, steps, form)
-  }
-
-  claim shows_values(result.merges, @entries, steps)
+  claim describes(result, @entries)
 
   make_plan(@entries, steps)
+}
+
+// Approves a plan, and switches to its steps. Each part of a split gets a copy of the value.
+pub fn SpellMap.apply<V: Owned + Copy + Equal>(edit self, plan: Plan<V>) fails Refusal {
+  claim if make_plan(old @entries, plan.steps) returns current {
+    succeeds == is_ready(plan, current)
+  }
+
+  claim if fails { identical(self, old self) }
+  claim if succeeds { describes(plan, old @entries) and @steps == plan.steps }
+  claim if succeeds { keeps_values(old @entries, @entries, plan) }
+
+  // No value is discarded unless the user was shown it, in a merge that they then settled.
+  claim every spelling: Text {
+    if (old self).usage(spelling) is not none and (old self).get(spelling) is some(value) {
+      identical(@get(spelling), some(value)) or plan.gives_up(spelling, value)
+    }
+  }
+
+  // No spelling is forgotten or made up, and neither is when or how often it was used.
+  claim every spelling: Text { @usage(spelling) == (old self).usage(spelling) }
+
+  @entries = carry_out(plan, @entries)
+  @steps = plan.steps
+  prove every spelling: Text {
+    if (old self).usage(spelling) is not none { @usage(spelling) is not none }
+  }
+
+  prove every spelling: Text {
+    if @usage(spelling) is some(usage) { (old self).usage(spelling) == usage }
+  }
 }
 
 // The claims above are written in terms of these definitions.

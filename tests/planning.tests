@@ -1,16 +1,6 @@
 // These tests see only what a user of the package does.
-import spellmap { Candidate, NoSuchMerge, Part, SpellMap, Step }
-
-// Stores 1 under the first spelling, 2 under the second, and so on.
-fn numbered(steps: [Step], spellings: [Str]) -> SpellMap<Int> {
-  var map = SpellMap<Int>.new(steps)
-  for index, spelling in spellings { map.put(spelling, index + 1) }
-  map
-}
-
-fn listing(map: SpellMap<Int>) -> Text {
-  map.items().map(item => "{item.key}={item.value}").join(",")
-}
+import spellmap { Candidate, NoSuchMerge, Part }
+import ./helpers { listing, numbered }
 
 test "a plan shows the entries that would merge, and changes nothing" {
   map = numbered([:trim], ["Go", "Zig", "go", " Go"])

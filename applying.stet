@@ -1,0 +1,142 @@
+// Checks a plan against a map's entries, and carries it out.
+
+import ./entries { Entries, Entry, are_filed_by, were_used_before }
+import ./history { History }
+import ./moves { Move, by_new_form, list_moves }
+import ./normalization { Step, normalize }
+import ./plans { Plan, describes, make_plan }
+
+pub type Refusal =
+  // The map has changed, so that the plan no longer shows what would happen.
+  | stale
+  // The merges with these forms haven't been settled.
+  | unsettled(List<Text>)
+  // A value in the merge with this form doesn't equal itself, as a NaN doesn't. So there's no
+  // telling whether it's still the value that the user saw.
+  | incomparable(Text)
+
+Refusal is Shown {
+  fn text(self) -> Text {
+    match self {
+      :stale => "the plan no longer matches the map"
+      :unsettled(forms) =>
+        "the plan has {forms.size.with_noun("unsettled merge", "unsettled merges")}"
+      :incomparable(form) => "a value in the merge for \"{form}\" doesn't equal itself"
+    }
+  }
+}
+
+// Returns the entries that the plan leads to.
+pub fn carry_out<V: Owned + Copy + Equal>(plan: Plan<V>, entries: Entries<V>) -> Entries<V>
+    fails Refusal {
+  claim if make_plan(entries, plan.steps) returns current { succeeds == is_ready(plan, current) }
+  claim if succeeds {
+    describes(plan, entries) and are_filed_by(result, plan.steps)
+  }
+
+  claim if succeeds { keeps_values(entries, result, plan) }
+  claim if succeeds { invents_nothing(entries, result) }
+
+  // The plan is compared with the entries themselves. A revision number would miss an edit made
+  // through get, or a plan that came from a copy of the map.
+  current = make_plan(entries, plan.steps)
+  for form, candidates in current.merges {
+    if candidates != candidates { fail :incomparable(form) }
+  }
+
+  if current.merges != plan.merges or current.splits != plan.splits { fail :stale }
+
+  unsettled = plan.unsettled()
+  if not unsettled.is_empty() { fail :unsettled(unsettled) }
+  regroup(entries, list_moves(entries, plan.steps), plan.settled)
+}
+
+fn regroup<V: Owned + Copy>(
+  entries: Entries<V>,
+  moves: [Move],
+  settled: Map<Text, V>,
+) -> Entries<V> {
+  proved require every one in moves {
+    every other in moves {
+      if one.new_form == other.new_form and one.old_form != other.old_form {
+        settled.has(one.new_form)
+      }
+    }
+  }
+
+  claim every move in moves {
+    result.get(move.new_form) is some(entry) and has_arrived(move, entry, entries, settled)
+  }
+
+  claim every form, entry in result { comes_from(entry.history, form, moves) }
+
+  var regrouped: Entries<V> = Map()
+  groups = by_new_form(moves)
+  for form, arriving in groups {
+    invariant every move in moves {
+      _rest.has(move.new_form)
+        or (regrouped.get(move.new_form) is some(entry)
+          and has_arrived(move, entry, entries, settled))
+    }
+
+    invariant every done, entry in regrouped { comes_from(entry.history, done, moves) }
+
+    history = Map.of(arriving, move => (move.spelling, move.usage))
+    prove comes_from(history, form, moves)
+    value = settled.get(form) else entries[arriving[0].old_form].value
+    regrouped[form] = Entry { history, value }
+  }
+
+  regrouped
+}
+
+// The claims above are written in terms of these definitions.
+
+// The plan shows what a new one would, and all its merges are settled.
+pub spec fn is_ready<V: Owned + Equal>(plan: Plan<V>, current: Plan<V>) -> Bool {
+  current.merges == plan.merges
+    and current.splits == plan.splits
+    and every form, _ in plan.merges { plan.settled.has(form) }
+}
+
+// Every spelling is still known. It has the value that the user chose if it was in a merge that
+// they settled, and otherwise the value that it had.
+pub spec fn keeps_values<V: Owned>(before: Entries<V>, after: Entries<V>, plan: Plan<V>) -> Bool {
+  every _, was in before {
+    every spelling, _ in was.history {
+      after.get(normalize(plan.steps, spelling)) is some(now)
+        and now.history.has(spelling)
+        and identical(now.value, plan.settled.get(normalize(plan.steps, spelling)) else was.value)
+    }
+  }
+}
+
+// Every spelling was known before, and had the same usage.
+pub spec fn invents_nothing<V: Owned>(before: Entries<V>, after: Entries<V>) -> Bool {
+  every _, now in after {
+    every spelling, usage in now.history {
+      any _, was in before { was.history.get(spelling) == usage }
+    }
+  }
+}
+
+spec fn has_arrived<V: Owned>(
+  move: Move,
+  entry: Entry<V>,
+  before: Entries<V>,
+  settled: Map<Text, V>,
+) -> Bool {
+  entry.history.has(move.spelling)
+    and if before.get(move.old_form) is some(was) {
+      identical(entry.value, settled.get(move.new_form) else was.value)
+    }
+}
+
+// The history isn't empty, and has only what the moves bring to this form.
+spec fn comes_from(history: History, form: Str, moves: [Move]) -> Bool {
+  history.size > 0 and every spelling, usage in history {
+    any move in moves {
+      move.spelling == spelling and move.usage == usage and move.new_form == form
+    }
+  }
+}

@@ -1,0 +1,103 @@
+import spellmap { Refusal, SpellMap }
+import ./helpers { listing, numbered }
+
+test "a plan is refused until every merge is settled" {
+  var map = numbered([], ["Go", "go", "Zig", "ZIG", "C"])
+  var plan = map.plan([:fold_case])
+  expect map.apply(plan) fails :unsettled(["go", "zig"])
+  plan.keep("go")
+  expect map.apply(plan) fails :unsettled(["zig"])
+  expect listing(map) == "Go=1,go=2,Zig=3,ZIG=4,C=5" and map.steps == []
+
+  plan.settle("zig", 7)
+  map.apply(plan)
+  expect listing(map) == "Go=2,Zig=7,C=5" and map.get("c") == 5
+}
+
+test "equal values collide too" {
+  var map = numbered([], ["a"])
+  map.put("A", 1)
+  expect map.apply(map.plan([:fold_case])) fails :unsettled(["a"])
+}
+
+test "a merge interleaves the histories of its entries" {
+  var map = numbered([:trim], ["go", "GO", "GO", " go", "Go"])
+  var plan = map.plan([:trim, :fold_case])
+  plan.keep("GO")
+  map.apply(plan)
+  expect map.spellings("go").map(spelling => spelling.text) == ["go", "GO", " go", "Go"]
+  map.display = :most_frequent
+  expect map.key("go") == "GO"
+  map.display = :latest
+  expect map.key("go") == "Go"
+}
+
+test "each part of a split gets its own copy of the value" {
+  var map = SpellMap<List<Int>>.new([:fold_case])
+  for number, spelling in ["US", "us"] { map.get_or_insert(spelling, []).push(number) }
+  map.apply(map.plan([]))
+  map.get_or_insert("us", []).push(2)
+  expect map.get("US") == [0, 1] and map.get("us") == [0, 1, 2] and not map.has("Us")
+}
+
+test "settling the merge of one part leaves the rest of its entry alone" {
+  var map = numbered([:fold_case], ["us", "US", "U.S."])
+  var plan = map.plan([:remove_punctuation])
+  plan.keep("U.S.")
+  map.apply(plan)
+  expect listing(map) == "us=2,US=3"
+}
+
+type Change = overwrite | edit_in_place | join_merge | add_merge | leave_merge | add_split
+
+test "a plan is refused once it no longer shows what would happen" {
+  var map = numbered([:trim], ["Go", "go", "Zig"])
+  var plan = map.plan([:fold_case])
+  plan.keep("Go")
+  match each(Change.all) {
+    :overwrite => map.put("go", 9)
+    :edit_in_place => if edit map.get("go") is some(value) { value = 9 }
+    :join_merge => map.put("GO", 9)
+    :add_merge => map.put("zig", 9)
+    :leave_merge => map.remove("Go")
+    :add_split => map.record_use(" Zig")
+  }
+
+  before = listing(map)
+  expect map.apply(plan) fails :stale
+  expect listing(map) == before and map.steps == [:trim]
+}
+
+test "a plan made for a copy can't discard the original's values" {
+  var map = numbered([], ["Go"])
+  var twin = copy map
+  map.put("go", 2)
+  twin.put("go", 3)
+  var plan = twin.plan([:fold_case])
+  plan.keep("Go")
+  expect map.apply(plan) fails :stale
+}
+
+test "changes that leave the merges and splits alone are kept" {
+  var map = numbered([], ["C", "Zig", "Go", "go"])
+  var plan = map.plan([:fold_case])
+  plan.keep("Go")
+  map.remove("C")
+  map.put("Zig", 8)
+  map.put("Ada", 9)
+  map.record_use("go")
+  map.apply(plan)
+  expect listing(map) == "Zig=8,Go=3,Ada=9"
+}
+
+test "a NaN only stops a plan if it's in a merge" {
+  var map = SpellMap<F64>.new([])
+  map.put("a", 0.0 / 0.0)
+  map.put("A", 1.0)
+  map.apply(map.plan([:trim]))
+  var plan = map.plan([:fold_case])
+  plan.keep("A")
+  expect map.apply(plan) fails :incomparable("a")
+}
+
+expect "{Refusal.unsettled(["go", "zig"])}" == "the plan has 2 unsettled merges"
