@@ -44,6 +44,16 @@ pub fn make_plan<V: Owned + Copy>(entries: Entries<V>, steps: [Step]) -> Plan<V>
   Plan { steps, merges: find_merges(entries, moves), splits: find_splits(moves), settled: Map() }
 }
 
+// Makes a new plan for the same steps, with the choices for those merges that haven't changed.
+pub fn remake_plan<V: Owned + Copy + Equal>(entries: Entries<V>, earlier: Plan<V>) -> Plan<V> {
+  claim result.steps == earlier.steps and describes(result, entries)
+  claim keeps_choices(earlier, result)
+
+  plan = make_plan(entries, earlier.steps)
+  settled = earlier.settled.filter((form, _) => plan.merges.get(form) == earlier.merges.get(form))
+  Plan { ..plan, settled }
+}
+
 // Settles the merge that has this form, by choosing the merged entry's value. It replaces any
 // earlier choice.
 pub fn Plan.settle(edit self, form: Str, take value: V) fails NoSuchMerge {
@@ -151,6 +161,17 @@ pub spec fn describes<V: Owned>(plan: Plan<V>, entries: Entries<V>) -> Bool {
       plan.splits.has(form) == would_split(entries, plan.steps, form)
     })
     and shows_values(plan.merges, entries, plan.steps)
+}
+
+// A merge keeps its choice if it's just as the user saw it, and is otherwise unsettled.
+pub spec fn keeps_choices<V: Owned + Equal>(earlier: Plan<V>, later: Plan<V>) -> Bool {
+  every form: Text {
+    if later.merges.get(form) == earlier.merges.get(form) {
+      identical(later.settled.get(form), earlier.settled.get(form))
+    } else {
+      not later.settled.has(form)
+    }
+  }
 }
 
 // The user has settled a merge that showed this spelling with this value.

@@ -6,7 +6,7 @@ import ./applying { carry_out, is_ready, keeps_values }
 import ./entries { Entries, Entry, are_filed_by, were_used_before }
 import ./history { Usage }
 import ./normalization
-import ./plans { describes, make_plan }
+import ./plans { describes, keeps_choices, make_plan, remake_plan }
 
 pub type Step = normalization.Step
 pub type Display = history.Display
@@ -176,6 +176,14 @@ pub fn SpellMap.plan<V: Owned + Copy>(self, steps: [Step]) -> Plan<V> {
   claim describes(result, @entries)
 
   make_plan(@entries, steps)
+}
+
+// Brings a stale plan up to date. Only the merges that are new or have changed need settling again.
+pub fn SpellMap.replan<V: Owned + Copy + Equal>(self, earlier: Plan<V>) -> Plan<V> {
+  claim result.steps == earlier.steps and describes(result, @entries)
+  claim keeps_choices(earlier, result)
+
+  remake_plan(@entries, earlier)
 }
 
 // Approves a plan, and switches to its steps. Each part of a split gets a copy of the value.

@@ -90,6 +90,20 @@ test "changes that leave the merges and splits alone are kept" {
   expect listing(map) == "Zig=8,Go=3,Ada=9"
 }
 
+test "replanning keeps the choices for merges that haven't changed" {
+  var map = numbered([], ["a", "A", "b", "B", "c", "C"])
+  var plan = map.plan([:fold_case])
+  plan.settle_with(candidates => candidates[0].value)
+  map.put("B", 9)
+  map.remove("c")
+
+  plan = map.replan(plan)
+  expect plan.unsettled() == ["b"]
+  plan.keep("B")
+  map.apply(plan)
+  expect listing(map) == "a=1,b=9,C=6"
+}
+
 test "a NaN only stops a plan if it's in a merge" {
   var map = SpellMap<F64>.new([])
   map.put("a", 0.0 / 0.0)
