@@ -1,0 +1,154 @@
+// Compares the package with a slow model that shares none of its code. The model has no entries,
+// only a log of uses and a value for each spelling.
+import spellmap { Display, SpellMap, Step }
+
+// There are few words, so that generated actions often meet.
+table Word       | text: Str {
+  plain          | "ab"
+  capital        | "Ab"
+  dashed         | "a-b"
+  capital_dashed | "A-b"
+  padded         | " ab"
+  capital_padded | "Ab "
+  dash           | "-"
+  empty          | ""
+}
+
+data Rule { trims: Bool, folds: Bool, drops_dashes: Bool }
+
+fn Rule.steps(self) -> List<Step> {
+  var steps = List<Step>()
+  if @trims { steps.push(:trim) }
+  if @folds { steps.push(:fold_case) }
+  if @drops_dashes { steps.push(:substitute("-", "")) }
+  steps
+}
+
+fn Rule.form(self, spelling: Str) -> Text {
+  var form: Text = if @trims { spelling.trim() } else { spelling }
+  if @folds { form = form.lower_ascii() }
+  if @drops_dashes { form.replace("-", "") } else { form }
+}
+
+type Model { rule: Rule, log: List<Text> = [], values: Map<Text, u8> = Map() }
+
+// The distinct spellings that have this form under a rule, oldest first.
+fn Model.group(self, rule: Rule, form: Str) -> List<Text> {
+  Set.of(@log.filter(used => rule.form(used) == form)).keys()
+}
+
+fn Model.spellings(self, spelling: Str) -> List<Text> { @group(@rule, @rule.form(spelling)) }
+
+fn Model.count(self, spelling: Str) -> Int { @log.count(used => used == spelling) }
+
+fn Model.get(self, spelling: Str) -> u8? { @values[try @spellings(spelling).first()] }
+
+fn Model.key(self, spelling: Str, display: Display) -> Text? {
+  uses = @log.filter(used => @rule.form(used) == @rule.form(spelling))
+  match display {
+    :first => uses.first()
+    :latest => uses.last()
+    :most_frequent => uses.max_by(used => @count(used))
+  }
+}
+
+fn Model.put(edit self, spelling: Str, value: u8) {
+  @log.push(spelling)
+  for same in @spellings(spelling) { @values[same] = value }
+}
+
+// A switch to another rule settles each merge by adding up its values.
+type Action = put(Word, u8) | add_one(Word) | record_use(Word) | remove(Word) | switch(Rule)
+
+test "a map agrees with the model" (rule: Rule, actions: List<Action>) {
+  var map = SpellMap<u8>.new(rule.steps()), model = Model { rule }
+  for action in actions {
+    match action {
+      :put(word, value) => {
+        expect map.put(word.text, value) == model.get(word.text)
+        model.put(word.text, value)
+      }
+      :add_one(word) => {
+        map.get_or_insert(word.text, 0) +%= 1
+        model.put(word.text, (model.get(word.text) else 0) +% 1)
+      }
+      :record_use(word) => {
+        expect map.record_use(word.text) == (model.get(word.text) is not none)
+        if model.get(word.text) is some(value) { model.put(word.text, value) }
+      }
+      :remove(word) => {
+        expect map.remove(word.text) == model.get(word.text)
+        removed = model.spellings(word.text)
+        model.log.retain(used => not removed.has(used))
+      }
+      :switch(next) => switch(edit map, edit model, next)
+    }
+
+    expect_agreement(edit map, model)
+  }
+}
+
+test "every switch between two rules agrees with the model, with every word in use" {
+  first = each_rule()
+  var map = SpellMap<u8>.new(first.steps()), model = Model { rule: first }
+  for word in Word.all {
+    map.put(word.text, u8(1 << Int(word)))
+    model.put(word.text, u8(1 << Int(word)))
+  }
+
+  switch(edit map, edit model, each_rule())
+  expect_agreement(edit map, model)
+}
+
+fn each_rule() -> Rule {
+  Rule { trims: each(false, true), folds: each(false, true), drops_dashes: each(false, true) }
+}
+
+fn switch(edit map: SpellMap<u8>, edit model: Model, next: Rule) {
+  var plan = map.plan(next.steps()), values = Map<Text, u8>()
+  var merges = Set<Text>(), splits = Set<Text>()
+  for spelling in model.log {
+    (old_form, new_form) = (model.rule.form(spelling), next.form(spelling))
+    sources = model.group(next, new_form).group_by(used => model.rule.form(used)).values()
+    values[spelling] = u8.wrap(sources.sum(source => Int(model.values[source[0]])))
+    if sources.size > 1 {
+      merges.add(new_form)
+      shown = plan.merges[new_form].map(candidate => (candidate.spellings, candidate.value))
+      expect shown == sources.map(source => (source, model.values[source[0]]))
+    }
+
+    parts = model.spellings(spelling).group_by(used => next.form(used)).into_list()
+    if parts.size > 1 {
+      splits.add(old_form)
+      expect plan.splits[old_form].map(part => (part.form, part.spellings)) == parts
+    }
+  }
+
+  expect plan.merges.keys() == merges.keys() and plan.splits.keys() == splits.keys()
+  if not merges.is_empty() { expect map.apply(plan) fails :unsettled(_) }
+
+  plan.settle_with(candidates => u8.wrap(candidates.sum(candidate => Int(candidate.value))))
+  map.apply(plan)
+  model = Model { rule: next, log: model.log, values }
+}
+
+fn expect_agreement(edit map: SpellMap<u8>, model: Model) {
+  oldest = model.log.group_by(used => model.rule.form(used)).map((_, uses) => uses[0])
+  expect map.size() == oldest.size
+  for display in Display.all {
+    map.display = display
+    expect map.items().size == oldest.size
+    for index, item in map.items() {
+      expect model.key(oldest[index], display) == item.key
+        and model.get(oldest[index]) == item.value
+    }
+
+    for word in Word.all { expect map.key(word.text) == model.key(word.text, display) }
+  }
+
+  for word in Word.all {
+    expect map.get(word.text) == model.get(word.text)
+    counts = map.spellings(word.text).map(spelling => (spelling.text, spelling.count))
+    expect counts == model.spellings(word.text).map(text => (text, model.count(text)))
+  }
+}
