@@ -33,14 +33,7 @@ pub fn record(edit history: History, spelling: Str, use_number: Int) {
 
 pub fn displayed(history: History, display: Display) -> Str {
   require history.size > 0
-  claim history.get(result) is some(shown) and every _, other in history {
-    match display {
-      :first => shown.first_use <= other.first_use
-      :latest => shown.latest_use >= other.latest_use
-      :most_frequent => shown.count > other.count
-        or (shown.count == other.count and shown.first_use <= other.first_use)
-    }
-  }
+  claim is_key_for(result, history, display)
 
   var best = 0
   for at in 1..history.size {
@@ -74,4 +67,16 @@ pub fn first_use(history: History) -> Int {
   require history.size > 0
 
   history[displayed(history, :first)].first_use
+}
+
+// The key is in the history, and no other spelling there has a better right to be displayed.
+pub spec fn is_key_for(key: Str, history: History, display: Display) -> Bool {
+  history.get(key) is some(shown) and every _, other in history {
+    match display {
+      :first => shown.first_use <= other.first_use
+      :latest => shown.latest_use >= other.latest_use
+      :most_frequent => shown.count > other.count
+        or (shown.count == other.count and shown.first_use <= other.first_use)
+    }
+  }
 }

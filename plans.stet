@@ -66,6 +66,18 @@ pub fn Plan.settle(edit self, form: Str, take value: V) fails NoSuchMerge {
 
 // Settles the merge that lists this exact spelling, by keeping the value that the spelling has now.
 pub fn Plan.keep<V: Owned + Copy>(edit self, spelling: Str) fails NoSuchMerge {
+  spec merged = normalize(old @steps, spelling)
+  claim succeeds
+    == (@merges.get(merged) is some(shown)
+      and any candidate in shown { candidate.spellings.has(spelling) })
+  claim if succeeds {
+    @settled.get(merged) is some(value)
+      and offers(@merges[merged], spelling, value)
+      and @has_settled(merged, value, old self)
+  } else {
+    identical(self, old self)
+  }
+
   form = normalize(@steps, spelling)
   candidates = @merges.get(form) else fail NoSuchMerge { name: spelling }
   kept = candidates.first_where(candidate => candidate.spellings.has(spelling))

@@ -148,6 +148,10 @@ pub fn SpellMap.key(self, spelling: Str) -> Str? {
     @usage(key) is not none and @form_of(key) == @form_of(spelling)
   }
 
+  claim if result is some(key) {
+    history.is_key_for(key, @entries[@form_of(spelling)].history, @display)
+  }
+
   entry = try @entries.get(@form_of(spelling))
   history.displayed(entry.history, @display)
 }
