@@ -1,0 +1,29 @@
+// Takes a large map through its extremes: many small merges, one huge merge and one huge split.
+import spellmap { SpellMap, Step }
+
+const pair_count = 250_000
+
+fn main() {
+  var map = SpellMap<Int>.new([:trim])
+  started = Clock.monotonic()
+  for number in 0..pair_count {
+    map.put("Label {number}", 1)
+    map.put("label {number}", 1)
+  }
+
+  Console.print("stored {map.size()} entries in {Clock.monotonic() - started}")
+  switch(edit map, [:trim, :fold_case], size: pair_count, value: 2)
+  switch(edit map, [:fold_case, :substitute("0123456789", "")], size: 1, value: 2 * pair_count)
+  switch(edit map, [:trim], size: 2 * pair_count, value: 2 * pair_count)
+}
+
+// Switches to these steps, and checks the number of entries and the value of each.
+fn switch(edit map: SpellMap<Int>, steps: [Step], size: Int, value: Int) {
+  started = Clock.monotonic()
+  var plan = map.plan(steps)
+  plan.settle_with(candidates => candidates.sum(candidate => candidate.value))
+  map.apply(plan)
+  if map.size() != size { panic("the number of entries is wrong") }
+  if map.items().any(item => item.value != value) { panic("a value is wrong") }
+  Console.print("switched to {size} entries in {Clock.monotonic() - started}")
+}
