@@ -19,3 +19,6 @@ SPEC.md is silent on these. Each says what the package does today.
 - Any text is a spelling. Those that normalize to the empty text share an entry like any other.
 - Removing an entry forgets its spellings, so storing under one again starts a new history.
 - A plan only covers spellings that were recorded. One that was only looked up may reach another entry afterward, or none.
+- A plan lists its merges, splits, candidates, parts and spellings oldest first.
+- Settling a merge again replaces the earlier choice. Settling one that isn't in the plan fails with `NoSuchMerge`.
+- A `:replace` or `:substitute` step with nothing to look for changes nothing.
