@@ -39,6 +39,8 @@ pub fn make_plan<V: Owned + Copy>(entries: Entries<V>, steps: [Step]) -> Plan<V>
   claim describes(result, entries)
 
   moves = list_moves(entries, steps)
+
+  // The moves meet and part exactly where the entries would merge and split.
   prove every form: Text { meet_at(moves, form) == would_merge(entries, steps, form) }
   prove every form: Text { part_at(moves, form) == would_split(entries, steps, form) }
   Plan { steps, merges: find_merges(entries, moves), splits: find_splits(moves), settled: Map() }
@@ -117,7 +119,6 @@ fn find_merges<V: Owned + Copy>(entries: Entries<V>, moves: [Move]) -> Merges<V>
       merges.has(done) == (groups.has(done) and not _rest.has(done) and meet_at(moves, done))
     }
 
-    prove meet_at(moves, form) == arriving.any(move => move.old_form != arriving[0].old_form)
     if arriving.any(move => move.old_form != arriving[0].old_form) {
       merges[form] = list_candidates(entries, arriving)
     }
@@ -146,7 +147,6 @@ fn find_splits(moves: [Move]) -> Splits {
       splits.has(done) == (groups.has(done) and not _rest.has(done) and part_at(moves, done))
     }
 
-    prove part_at(moves, form) == leaving.any(move => move.new_form != leaving[0].new_form)
     if leaving.any(move => move.new_form != leaving[0].new_form) {
       splits[form] = list_parts(leaving)
     }

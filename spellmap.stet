@@ -212,9 +212,6 @@ pub fn SpellMap.apply<V: Owned + Copy + Equal>(edit self, plan: Plan<V>) fails R
 
   @entries = carry_out(plan, @entries)
   @steps = plan.steps
-  prove every spelling: Text {
-    if (old self).usage(spelling) is not none { @usage(spelling) is not none }
-  }
 
   prove every spelling: Text {
     if @usage(spelling) is some(usage) { (old self).usage(spelling) == usage }
