@@ -90,7 +90,26 @@ pub fn Plan.keep<V: Owned + Copy>(edit self, spelling: Str) fails NoSuchMerge {
 // Calls decide with the candidates of each unsettled merge. It returns the merged entry's value, or
 // none to leave that merge unsettled.
 pub fn Plan.settle_with(edit self, decide: fn([Candidate<V>]) -> V?) {
-  for form in @unsettled() {
+  claim @shows_same_as(old self)
+
+  // An earlier choice is never replaced.
+  claim every form, value in old @settled { identical(@settled.get(form), some(value)) }
+
+  // Every other merge gets just what decide returns for it, so one that it skips stays unsettled.
+  claim every form, candidates in @merges {
+    (old @settled).has(form) or identical(@settled.get(form), decide(candidates))
+  }
+
+  forms = @unsettled()
+  for turn, form in forms {
+    invariant every other, candidates in @merges {
+      if forms[..turn].has(other) {
+        identical(@settled.get(other), decide(candidates))
+      } else {
+        identical(@settled.get(other), (old @settled).get(other))
+      }
+    }
+
     if decide(@merges[form]) is some(value) { @settled[form] = value }
   }
 }
@@ -100,6 +119,8 @@ pub fn Plan.unsettled(self) -> List<Text> {
   claim every form: Text {
     result.has(form) == (@merges.has(form) and not @settled.has(form))
   }
+
+  claim result.all_distinct(form => form)
 
   @merges.keys().filter(form => not @settled.has(form))
 }
@@ -194,9 +215,14 @@ pub spec fn Plan.gives_up(self, spelling: Str, value: V) -> Bool {
     and offers(candidates, spelling, value)
 }
 
-// This merge is now settled with this value, and every other is as it was.
+// The two plans differ at most in their choices.
+spec fn Plan.shows_same_as(self, other: Plan<V>) -> Bool {
+  @steps == other.steps and identical(@merges, other.merges) and identical(@splits, other.splits)
+}
+
+// This merge is now settled with this value, and the rest of the plan is as it was.
 spec fn Plan.has_settled(self, form: Str, value: V, before: Plan<V>) -> Bool {
-  identical(@settled.get(form), some(value)) and every other: Text {
+  @shows_same_as(before) and identical(@settled.get(form), some(value)) and every other: Text {
     other == form or identical(@settled.get(other), before.settled.get(other))
   }
 }

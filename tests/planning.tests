@@ -61,3 +61,16 @@ test "settle_with leaves alone what's settled, and what it declines" {
 
   expect plan.settled["a"] == 1 and plan.settled["b"] == 7 and plan.unsettled() == ["cc"]
 }
+
+test "settle_with asks once about each unsettled merge, oldest first" {
+  var plan = numbered([], ["c", "a", "b", "A", "B", "C"]).plan([:fold_case])
+  plan.keep("a")
+  var asked = List<Text>()
+  plan.settle_with(candidates => {
+    asked.push(candidates[0].spellings[0])
+    if asked.size == 1 { none } else { 9 }
+  })
+
+  expect asked == ["c", "b"]
+  expect plan.settled == Map.of_pairs([("a", 2), ("b", 9)])
+}

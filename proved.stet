@@ -1,0 +1,37 @@
+// Laws that can't be claimed on the functions that they're about. Each makes the calls that a user
+// would. This file is only here for its proofs, and the package's users can't import it.
+
+import ./spellmap { Candidate, Plan }
+
+// The claims of settle_with are only proved for the functions that this package passes it. A table
+// of answers stands for any function that goes by the candidates alone.
+pub fn settle_from_table(edit plan: Plan<Int>, answers: Map<List<Candidate<Int>>, Int>) {
+  plan.settle_with(candidates => answers.get(candidates))
+}
+
+// A function that prompts someone can give any answer at any turn. It's asked once about each
+// unsettled merge and no other, and each answer goes to the merge that it was given for.
+pub fn settle_in_turn(edit plan: Plan<Int>, answers: Map<Int, Int>) -> List<List<Candidate<Int>>> {
+  spec forms = (old plan).unsettled()
+  claim result.size == forms.size
+  claim every turn, form in forms {
+    result[turn] == plan.merges[form] and plan.settled.get(form) == answers.get(turn)
+  }
+
+  var asked = List<List<Candidate<Int>>>()
+  plan.settle_with(candidates => {
+    invariant asked.size <= forms.size
+    invariant every turn, form in forms {
+      if turn < asked.size {
+        asked[turn] == plan.merges[form] and plan.settled.get(form) == answers.get(turn)
+      } else {
+        not plan.settled.has(form)
+      }
+    }
+
+    asked.push(candidates)
+    answers.get(asked.size - 1)
+  })
+
+  asked
+}
