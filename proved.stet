@@ -1,7 +1,7 @@
 // Laws that can't be claimed on the functions that they're about. Each makes the calls that a user
 // would. This file is only here for its proofs, and the package's users can't import it.
 
-import ./spellmap { Candidate, Plan }
+import ./spellmap { Candidate, Plan, SpellMap }
 
 // The claims of settle_with are only proved for the functions that this package passes it. A table
 // of answers stands for any function that goes by the candidates alone.
@@ -34,4 +34,45 @@ pub fn settle_in_turn(edit plan: Plan<Int>, answers: Map<Int, Int>) -> List<List
   })
 
   asked
+}
+
+// A function that lends a place can't have claims. So this reads what get_or_insert lends, and then
+// writes there.
+pub fn exchange_by_get_or_insert(
+  edit map: SpellMap<Int>,
+  spelling: Str,
+  initial: Int,
+  written: Int,
+) -> Int {
+  claim result == ((old map).get(spelling) else initial)
+  claim every other: Text {
+    map.get(other)
+      == if map.form_of(other) == map.form_of(spelling) {
+        some(written)
+      } else {
+        (old map).get(other)
+      }
+  }
+
+  claim map.has_recorded(spelling, old map)
+
+  replace(edit map.get_or_insert(spelling, initial), written)
+}
+
+// The same for get, which adds no entry and records no use.
+pub fn exchange_by_get(edit map: SpellMap<Int>, spelling: Str, written: Int) -> Int? {
+  claim result == (old map).get(spelling)
+  claim every other: Text {
+    map.get(other)
+      == if result is not none and map.form_of(other) == map.form_of(spelling) {
+        some(written)
+      } else {
+        (old map).get(other)
+      }
+  }
+
+  claim every other: Text { map.usage(other) == (old map).usage(other) }
+
+  edit value = try map.get(spelling)
+  replace(edit value, written)
 }

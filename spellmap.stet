@@ -221,13 +221,13 @@ pub fn SpellMap.apply<V: Owned + Copy + Equal>(edit self, plan: Plan<V>) fails R
 // The claims above are written in terms of these definitions.
 
 // What the map remembers of this exact spelling.
-spec fn SpellMap.usage(self, spelling: Str) -> Usage? {
+internal spec fn SpellMap.usage(self, spelling: Str) -> Usage? {
   entry = try @entries.get(@form_of(spelling))
   entry.history.get(spelling)
 }
 
 // The map remembers one more use of this spelling, as its latest, and nothing new of any other.
-spec fn SpellMap.has_recorded(self, spelling: Str, before: SpellMap<V>) -> Bool {
+internal spec fn SpellMap.has_recorded(self, spelling: Str, before: SpellMap<V>) -> Bool {
   @steps == before.steps
     and @usage(spelling) is some(usage)
     and usage.count == (before.usage(spelling)?.count else 0) + 1

@@ -48,6 +48,15 @@ test "get_or_insert keeps a tally, and counts each use" {
     == [Spelling { text: "Go", count: 2 }, Spelling { text: "go", count: 1 }]
 }
 
+test "get_or_insert lends its own entry's value, even after a removal has moved that entry" {
+  var map = caseless()
+  for number, spelling in ["A", "B", "C"] { map.put(spelling, number) }
+  map.remove("a")
+  map.get_or_insert("c", 50) += 10
+  map.get_or_insert("a", 50) += 10
+  expect map.get("a") == 60 and map.get("b") == 1 and map.get("c") == 12
+}
+
 test "record_use adds a spelling, but never an entry" {
   var map = SpellMap<Int>.new([:fold_case], :latest)
   map.put("Go", 1)
