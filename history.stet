@@ -66,6 +66,7 @@ pub fn oldest_first(history: History) -> List<Spelling> {
 // Returns the number of the earliest use of any of the spellings.
 pub fn first_use(history: History) -> Int {
   require history.size > 0
+  claim began_at(history, result)
 
   history[displayed(history, :first)].first_use
 }
@@ -80,4 +81,10 @@ pub spec fn is_key_for(key: Str, history: History, display: Display) -> Bool {
         or (shown.count == other.count and shown.first_use <= other.first_use)
     }
   }
+}
+
+// This is the number of the earliest use of any of the spellings.
+pub spec fn began_at(history: History, use_number: Int) -> Bool {
+  (any _, usage in history { usage.first_use == use_number })
+    and every _, usage in history { use_number <= usage.first_use }
 }

@@ -164,13 +164,39 @@ pub fn SpellMap.spellings(self, spelling: Str) -> List<Spelling> {
 
 // Returns each entry's key and value, oldest entry first. Neither is copied.
 pub fn SpellMap.items(self) -> List<Item<V>> {
-  var dated = List<(Int, Item<V>)>()
-  for _, entry in @entries {
-    item = Item { key: history.displayed(entry.history, @display), value: entry.value }
-    dated.push((history.first_use(entry.history), item))
+  // Each entry is listed, and only once.
+  claim result.size == @size() and result.all_distinct(item => @form_of(item.key))
+  claim every _, entry in @entries {
+    any item in result { item.shows(entry, @display) }
   }
 
+  // An item has the key and the value of the entry that its key reaches.
+  claim every item in result {
+    @entries.get(@form_of(item.key)) is some(entry) and item.shows(entry, @display)
+  }
+
+  claim every at in 1..result.size { @is_as_old_as(result[at - 1].key, result[at].key) }
+
+  var dated = @entries.map((_, entry) => {
+    item = Item { key: history.displayed(entry.history, @display), value: entry.value }
+    (history.first_use(entry.history), item)
+  })
+
+  // There's one item for each entry, and sorting only changes their order.
+  prove dated.all_distinct(pair => @form_of(pair.1.key))
   dated.sort_by_int(((first_use, _)) => first_use)
+  prove dated.all_distinct(pair => @form_of(pair.1.key))
+  prove every _, entry in @entries {
+    any pair in dated { pair.1.shows(entry, @display) }
+  }
+
+  prove every pair in dated {
+    @entries.get(@form_of(pair.1.key)) is some(entry)
+      and pair.1.shows(entry, @display)
+      and history.began_at(entry.history, pair.0)
+  }
+
+  prove every at in 1..dated.size { @is_as_old_as(dated[at - 1].1.key, dated[at].1.key) }
   dated.map(((_, item)) => item)
 }
 
@@ -234,4 +260,18 @@ internal spec fn SpellMap.has_recorded(self, spelling: Str, before: SpellMap<V>)
     and usage.first_use == (before.usage(spelling)?.first_use else before.next_use)
     and usage.latest_use == before.next_use
     and every other: Text { other == spelling or @usage(other) == before.usage(other) }
+}
+
+// The entry that one spelling reaches was first used no later than the other's.
+spec fn SpellMap.is_as_old_as(self, one: Str, other: Str) -> Bool {
+  @entries.get(@form_of(one)) is some(older)
+    and @entries.get(@form_of(other)) is some(newer)
+    and any _, oldest in older.history {
+      every _, usage in newer.history { oldest.first_use <= usage.first_use }
+    }
+}
+
+// The item has this entry's value, and the one of its spellings that's to be displayed.
+spec fn Item.shows(self, entry: Entry<V>, display: Display) -> Bool {
+  history.is_key_for(@key, entry.history, display) and identical(@value, entry.value)
 }

@@ -72,6 +72,15 @@ test "a removed entry's spellings are forgotten, and the others stay in order" {
   expect map.items().map(item => "{item.key}={item.value}") == ["B=1", "C=2", "a=3"]
 }
 
+test "items lists each entry once with its own value, oldest first whichever key it shows" {
+  var map = SpellMap<Int>.new([:fold_case], :latest)
+  expect map.items().is_empty()
+  for number, spelling in ["b", "a", "A", "B"] { map.put(spelling, number) }
+  expect map.items().map(item => "{item.key}={item.value}") == ["B=3", "A=2"]
+  map.display = :most_frequent
+  expect map.items().map(item => "{item.key}={item.value}") == ["b=3", "a=2"]
+}
+
 unique type Ticket { seat: Int }
 
 test "a value needn't be one that can be copied" {
