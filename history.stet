@@ -58,6 +58,8 @@ fn Display.prefers(self, one: Usage, other: Usage) -> Bool {
 }
 
 pub fn oldest_first(history: History) -> List<Spelling> {
+  claim is_listing_of(result, history)
+
   var seen = history.entry_list()
   seen.sort_by(each => each.value.first_use)
   seen.map(each => Spelling { text: each.key, count: each.value.count })
@@ -87,4 +89,14 @@ pub spec fn is_key_for(key: Str, history: History, display: Display) -> Bool {
 pub spec fn began_at(history: History, use_number: Int) -> Bool {
   (any _, usage in history { usage.first_use == use_number })
     and every _, usage in history { use_number <= usage.first_use }
+}
+
+// The list has each of the history's spellings once, with its count, oldest first.
+pub spec fn is_listing_of(listed: [Spelling], history: History) -> Bool {
+  listed.size == history.size
+    and listed.all_distinct(spelling => spelling.text)
+    and (every spelling in listed { history.get(spelling.text)?.count == spelling.count })
+    and every at in 1..listed.size {
+      history[listed[at - 1].text].first_use <= history[listed[at].text].first_use
+    }
 }

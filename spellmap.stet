@@ -126,7 +126,8 @@ pub fn SpellMap.record_use(edit self, spelling: Str) -> ignorable Bool {
 
 // Removes the entry that a spelling reaches, with all of its spellings, and returns its value.
 pub fn SpellMap.remove(edit self, spelling: Str) -> ignorable V? {
-  claim identical(result, (old self).get(spelling)) and @steps == old @steps
+  claim identical(result, (old self).get(spelling))
+  claim @steps == old @steps and @display == old @display
   claim every other: Text {
     if @form_of(other) == @form_of(spelling) {
       not @has(other)
@@ -158,6 +159,12 @@ pub fn SpellMap.key(self, spelling: Str) -> Str? {
 
 // Returns all the spellings of the entry that this one reaches, oldest first.
 pub fn SpellMap.spellings(self, spelling: Str) -> List<Spelling> {
+  claim if @entries.get(@form_of(spelling)) is some(entry) {
+    history.is_listing_of(result, entry.history)
+  } else {
+    result.is_empty()
+  }
+
   entry = @entries.get(@form_of(spelling)) else return []
   history.oldest_first(entry.history)
 }
@@ -222,7 +229,7 @@ pub fn SpellMap.apply<V: Owned + Copy + Equal>(edit self, plan: Plan<V>) fails R
     succeeds == is_ready(plan, current)
   }
 
-  claim if fails { identical(self, old self) }
+  claim if fails { identical(self, old self) } else { @display == old @display }
   claim if succeeds { describes(plan, old @entries) and @steps == plan.steps }
   claim if succeeds { keeps_values(old @entries, @entries, plan) }
 
@@ -255,6 +262,7 @@ internal spec fn SpellMap.usage(self, spelling: Str) -> Usage? {
 // The map remembers one more use of this spelling, as its latest, and nothing new of any other.
 internal spec fn SpellMap.has_recorded(self, spelling: Str, before: SpellMap<V>) -> Bool {
   @steps == before.steps
+    and @display == before.display
     and @usage(spelling) is some(usage)
     and usage.count == (before.usage(spelling)?.count else 0) + 1
     and usage.first_use == (before.usage(spelling)?.first_use else before.next_use)
