@@ -1,6 +1,6 @@
 // Checks a plan against a map's entries, and carries it out.
 
-import ./entries { Entries, Entry, are_filed_by, were_used_before }
+import ./entries { Entries, Entry, are_filed_by, share_no_spelling }
 import ./history { History }
 import ./moves { Move, by_new_form, list_moves }
 import ./normalization { Step, normalize }
@@ -29,6 +29,7 @@ Refusal is Shown {
 // Returns the entries that the plan leads to.
 pub fn carry_out<V: Owned + Copy + Equal>(plan: Plan<V>, entries: Entries<V>) -> Entries<V>
     fails Refusal {
+  proved require share_no_spelling(entries)
   claim if make_plan(entries, plan.steps) returns current { succeeds == is_ready(plan, current) }
   claim if succeeds {
     describes(plan, entries) and are_filed_by(result, plan.steps)

@@ -16,6 +16,15 @@ pub spec fn are_filed_by<V: Owned>(entries: Entries<V>, steps: [Step]) -> Bool {
   }
 }
 
+// No spelling is in two entries. This follows from are_filed_by, and doesn't depend on the steps.
+pub spec fn share_no_spelling<V: Owned>(entries: Entries<V>) -> Bool {
+  every one_form, one in entries {
+    every other_form, other in entries {
+      one_form == other_form or every spelling, _ in one.history { not other.history.has(spelling) }
+    }
+  }
+}
+
 // Every recorded use has a lower number than this one.
 pub spec fn were_used_before<V: Owned>(entries: Entries<V>, use_number: Int) -> Bool {
   every _, entry in entries {

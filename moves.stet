@@ -1,6 +1,6 @@
 // Works out where a new normalization would send each spelling.
 
-import ./entries { Entries }
+import ./entries { Entries, share_no_spelling }
 import ./history { Usage }
 import ./normalization { Step, normalize }
 
@@ -9,15 +9,29 @@ pub data Move { spelling: Text, usage: Usage, old_form: Text, new_form: Text }
 // Returns a move for every spelling, oldest first, so that a plan doesn't depend on the order in
 // which the entries happen to be stored.
 pub fn list_moves<V: Owned>(entries: Entries<V>, steps: [Step]) -> List<Move> {
+  proved require share_no_spelling(entries)
   claim are_moves_of(result, entries, steps)
+  claim result.all_distinct(move => move.spelling)
 
   var moves = List<Move>()
   for old_form, entry in entries {
+    invariant moves.all_distinct(move => move.spelling)
+    invariant every move in moves {
+      not _rest.has(move.old_form)
+        and entries.get(move.old_form) is some(source)
+        and source.history.has(move.spelling)
+    }
+
     for spelling, usage in entry.history {
+      invariant moves.all_distinct(move => move.spelling)
+      invariant every move in moves { not _rest.has(move.spelling) }
+
       moves.push(Move { spelling, usage, old_form, new_form: normalize(steps, spelling) })
     }
   }
 
+  prove moves.all_distinct(move => move.spelling)
+  prove are_moves_of(moves, entries, steps)
   moves.sort_by_int(move => move.usage.first_use)
   moves
 }
@@ -25,7 +39,11 @@ pub fn list_moves<V: Owned>(entries: Entries<V>, steps: [Step]) -> List<Move> {
 pub fn by_old_form(moves: [Move]) -> Map<Text, List<Move>> {
   claim every move in moves { result.get(move.old_form) is some(group) and group.has(move) }
   claim every form, group in result {
-    every move in group { move.old_form == form and moves.has(move) }
+    group.size > 0 and every move in group { move.old_form == form and moves.has(move) }
+  }
+
+  claim if moves.all_distinct(move => move.spelling) {
+    every _, group in result { group.all_distinct(move => move.spelling) }
   }
 
   moves.group_by(move => move.old_form)
@@ -35,6 +53,10 @@ pub fn by_new_form(moves: [Move]) -> Map<Text, List<Move>> {
   claim every move in moves { result.get(move.new_form) is some(group) and group.has(move) }
   claim every form, group in result {
     group.size > 0 and every move in group { move.new_form == form and moves.has(move) }
+  }
+
+  claim if moves.all_distinct(move => move.spelling) {
+    every _, group in result { group.all_distinct(move => move.spelling) }
   }
 
   moves.group_by(move => move.new_form)

@@ -1,8 +1,10 @@
 // The merges and splits that a new normalization would cause.
 
-import ./entries { Entries }
+part proofs/plans
+
+import ./entries { Entries, share_no_spelling }
 import ./history { History }
-import ./moves { Move, by_new_form, by_old_form, list_moves }
+import ./moves { Move, are_moves_of, by_new_form, by_old_form, list_moves }
 import ./normalization { Step, normalize }
 
 // One of the entries in a merge, with those of its spellings that would join the merged entry.
@@ -35,19 +37,26 @@ NoSuchMerge is Shown {
 }
 
 pub fn make_plan<V: Owned + Copy>(entries: Entries<V>, steps: [Step]) -> Plan<V> {
+  proved require share_no_spelling(entries)
   claim result.steps == steps and result.settled.is_empty()
   claim describes(result, entries)
 
   moves = list_moves(entries, steps)
 
-  // The moves meet and part exactly where the entries would merge and split.
+  // The moves meet exactly where the entries would merge.
   prove every form: Text { meet_at(moves, form) == would_merge(entries, steps, form) }
+  merges = find_merges(entries, moves)
+
+  // They part exactly where an entry would split.
   prove every form: Text { part_at(moves, form) == would_split(entries, steps, form) }
-  Plan { steps, merges: find_merges(entries, moves), splits: find_splits(moves), settled: Map() }
+  splits = find_splits(moves)
+  proof splits_show_parts(splits, moves, entries, steps)
+  Plan { steps, merges, splits, settled: Map() }
 }
 
 // Makes a new plan for the same steps, with the choices for those merges that haven't changed.
 pub fn remake_plan<V: Owned + Copy + Equal>(entries: Entries<V>, earlier: Plan<V>) -> Plan<V> {
+  proved require share_no_spelling(entries)
   claim result.steps == earlier.steps and describes(result, entries)
   claim keeps_choices(earlier, result)
 
@@ -159,7 +168,9 @@ fn list_candidates<V: Owned + Copy>(entries: Entries<V>, arriving: [Move]) -> Li
 }
 
 fn find_splits(moves: [Move]) -> Splits {
+  proved require moves.all_distinct(move => move.spelling)
   claim every form: Text { result.has(form) == part_at(moves, form) }
+  claim every form, parts in result { leave_as(parts, moves, form) }
 
   var splits: Splits = Map()
   groups = by_old_form(moves)
@@ -168,8 +179,12 @@ fn find_splits(moves: [Move]) -> Splits {
       splits.has(done) == (groups.has(done) and not _rest.has(done) and part_at(moves, done))
     }
 
+    invariant every done, parts in splits { leave_as(parts, moves, done) }
+
     if leaving.any(move => move.new_form != leaving[0].new_form) {
-      splits[form] = list_parts(leaving)
+      parts = list_parts(leaving)
+      proof parts_leave_as(parts, leaving, moves, form)
+      splits[form] = parts
     }
   }
 
@@ -177,8 +192,11 @@ fn find_splits(moves: [Move]) -> Splits {
 }
 
 fn list_parts(leaving: [Move]) -> List<Part> {
-  leaving
-    .group_by(move => move.new_form)
+  proved require leaving.size > 0 and leaving.all_distinct(move => move.spelling)
+  proved require every move in leaving { move.old_form == leaving[0].old_form }
+  claim leave_as(result, leaving, leaving[0].old_form)
+
+  by_new_form(leaving)
     .map((form, moves) => { Part { form, spellings: moves.map(move => move.spelling) } })
 }
 
@@ -194,6 +212,7 @@ pub spec fn describes<V: Owned>(plan: Plan<V>, entries: Entries<V>) -> Bool {
       plan.splits.has(form) == would_split(entries, plan.steps, form)
     })
     and shows_values(plan.merges, entries, plan.steps)
+    and shows_parts(plan.splits, entries, plan.steps)
 }
 
 // A merge keeps its choice if it's just as the user saw it, and is otherwise unsettled.
@@ -260,6 +279,34 @@ spec fn shows_values<V: Owned>(merges: Merges<V>, entries: Entries<V>, steps: [S
   }
 }
 
+// Each split has one part for each new form of its entry's spellings, and no other.
+spec fn shows_parts<V: Owned>(splits: Splits, entries: Entries<V>, steps: [Step]) -> Bool {
+  every form, parts in splits {
+    entries.get(form) is some(entry)
+      and parts.all_distinct(part => part.form)
+      and (every part in parts {
+        are_bound_for(part.spellings, entry.history, steps, part.form)
+      })
+      and every spelling, _ in entry.history {
+        any part in parts { part.spellings.has(spelling) }
+      }
+  }
+}
+
+// These are just those of an entry's spellings that would get this form, each listed once.
+spec fn are_bound_for(spellings: [Text], history: History, steps: [Step], form: Str) -> Bool {
+  opaque
+
+  spellings.size > 0
+    and spellings.all_distinct(spelling => spelling)
+    and (every spelling in spellings {
+      history.has(spelling) and normalize(steps, spelling) == form
+    })
+    and every spelling, _ in history {
+      if normalize(steps, spelling) == form { spellings.has(spelling) }
+    }
+}
+
 // One of the candidates shows this spelling with this value.
 spec fn offers<V: Owned>(candidates: [Candidate<V>], spelling: Str, value: V) -> Bool {
   any candidate in candidates {
@@ -283,4 +330,31 @@ spec fn part_at(moves: [Move], form: Str) -> Bool {
       one.old_form == form and other.old_form == form and one.new_form != other.new_form
     }
   }
+}
+
+// These are just the spellings that move from the one form to the other, each listed once.
+spec fn move_together(spellings: [Text], moves: [Move], old_form: Str, new_form: Str) -> Bool {
+  opaque
+
+  spellings.size > 0
+    and spellings.all_distinct(spelling => spelling)
+    and (every spelling in spellings {
+      any move in moves {
+        move.spelling == spelling and move.old_form == old_form and move.new_form == new_form
+      }
+    })
+    and every move in moves {
+      if move.old_form == old_form and move.new_form == new_form { spellings.has(move.spelling) }
+    }
+}
+
+// There's one part for each form that moves go to from this one.
+spec fn leave_as(parts: [Part], moves: [Move], form: Str) -> Bool {
+  parts.all_distinct(part => part.form)
+    and (every part in parts { move_together(part.spellings, moves, form, part.form) })
+    and every move in moves {
+      if move.old_form == form {
+        any part in parts { part.spellings.has(move.spelling) }
+      }
+    }
 }

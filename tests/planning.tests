@@ -18,6 +18,16 @@ test "a plan shows the entries that would split" {
     == [Part { form: "US", spellings: ["US", "US "] }, Part { form: "us", spellings: ["us"] }]
 }
 
+test "a split lists each spelling once, however often it was used, and none of another entry's" {
+  plan = numbered([:fold_case], ["us", "US", "us", "U.S.", "Us", "US"]).plan([:remove_punctuation])
+  expect plan.splits.keys() == ["us"]
+  expect plan.splits["us"] == [
+    Part { form: "us", spellings: ["us"] },
+    Part { form: "US", spellings: ["US"] },
+    Part { form: "Us", spellings: ["Us"] },
+  ]
+}
+
 test "one part of a split can merge with another entry" {
   plan = numbered([:fold_case], ["us", "US", "U.S."]).plan([:remove_punctuation])
   expect plan.splits.keys() == ["us"] and plan.merges.keys() == ["US"]

@@ -1,0 +1,47 @@
+// Lemmas that take what's known of a plan in terms of moves, and restate it in terms of entries.
+
+part of plans
+
+proof fn movers_are_bound_for<V: Owned>(
+  spellings: [Text],
+  moves: [Move],
+  entries: Entries<V>,
+  steps: [Step],
+  old_form: Str,
+  new_form: Str,
+) {
+  require are_moves_of(moves, entries, steps), move_together(spellings, moves, old_form, new_form)
+  claim entries.get(old_form) is some(entry)
+    and are_bound_for(spellings, entry.history, steps, new_form)
+}
+
+proof fn parts_leave_as(parts: [Part], leaving: [Move], moves: [Move], form: Str) {
+  require leave_as(parts, leaving, form)
+  require every move in leaving { moves.has(move) }
+  require every move in moves {
+    if move.old_form == form { leaving.has(move) }
+  }
+
+  claim leave_as(parts, moves, form)
+
+  prove every part in parts { move_together(part.spellings, moves, form, part.form) }
+}
+
+proof fn splits_show_parts<V: Owned>(
+  splits: Splits,
+  moves: [Move],
+  entries: Entries<V>,
+  steps: [Step],
+) {
+  require are_moves_of(moves, entries, steps)
+  require every form, parts in splits { entries.has(form) and leave_as(parts, moves, form) }
+  claim shows_parts(splits, entries, steps)
+
+  prove every form, parts in splits {
+    every part in parts {
+      are_bound_for(part.spellings, entries[form].history, steps, part.form)
+    }
+  } by {
+    movers_are_bound_for(part.spellings, moves, entries, steps, form, part.form)
+  }
+}
