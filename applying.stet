@@ -46,6 +46,7 @@ pub fn carry_out<V: Owned + Copy + Equal>(plan: Plan<V>, entries: Entries<V>) ->
   }
 
   if current.merges != plan.merges or current.splits != plan.splits { fail :stale }
+  proof plans.equal_plan_describes(plan, current, entries)
 
   unsettled = plan.unsettled()
   if not unsettled.is_empty() { fail :unsettled(unsettled) }

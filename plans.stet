@@ -46,6 +46,7 @@ pub fn make_plan<V: Owned + Copy>(entries: Entries<V>, steps: [Step]) -> Plan<V>
   // The moves meet exactly where the entries would merge.
   prove every form: Text { meet_at(moves, form) == would_merge(entries, steps, form) }
   merges = find_merges(entries, moves)
+  proof merges_show_no_extras(merges, moves, entries, steps)
 
   // They part exactly where an entry would split.
   prove every form: Text { part_at(moves, form) == would_split(entries, steps, form) }
@@ -135,7 +136,9 @@ pub fn Plan.unsettled(self) -> List<Text> {
 }
 
 fn find_merges<V: Owned + Copy>(entries: Entries<V>, moves: [Move]) -> Merges<V> {
+  proved require moves.all_distinct(move => move.spelling)
   claim every form: Text { result.has(form) == meet_at(moves, form) }
+  claim every form, candidates in result { arrive_as(candidates, entries, moves, form) }
   claim every move in moves {
     if result.get(move.new_form) is some(candidates) and entries.get(move.old_form) is some(entry) {
       offers(candidates, move.spelling, entry.value)
@@ -149,8 +152,12 @@ fn find_merges<V: Owned + Copy>(entries: Entries<V>, moves: [Move]) -> Merges<V>
       merges.has(done) == (groups.has(done) and not _rest.has(done) and meet_at(moves, done))
     }
 
+    invariant every done, candidates in merges { arrive_as(candidates, entries, moves, done) }
+
     if arriving.any(move => move.old_form != arriving[0].old_form) {
-      merges[form] = list_candidates(entries, arriving)
+      candidates = list_candidates(entries, arriving)
+      proof candidates_arrive_as(candidates, entries, arriving, moves, form)
+      merges[form] = candidates
     }
   }
 
@@ -158,13 +165,26 @@ fn find_merges<V: Owned + Copy>(entries: Entries<V>, moves: [Move]) -> Merges<V>
 }
 
 fn list_candidates<V: Owned + Copy>(entries: Entries<V>, arriving: [Move]) -> List<Candidate<V>> {
+  proved require arriving.size > 0 and arriving.all_distinct(move => move.spelling)
+  proved require every move in arriving { move.new_form == arriving[0].new_form }
+  claim arrive_as(result, entries, arriving, arriving[0].new_form)
   claim every move in arriving {
     if entries.get(move.old_form) is some(entry) { offers(result, move.spelling, entry.value) }
   }
 
-  by_old_form(arriving).map((form, moves) => {
+  groups = by_old_form(arriving)
+  candidates = groups.map((form, moves) => {
     Candidate { spellings: moves.map(move => move.spelling), value: entries[form].value }
   })
+
+  // Each candidate stands for the entry that its group of moves came from.
+  prove every at, candidate in candidates {
+    entries.get(groups.key_at(at)) is some(entry)
+      and identical(candidate.value, entry.value)
+      and move_together(candidate.spellings, arriving, groups.key_at(at), arriving[0].new_form)
+  }
+
+  candidates
 }
 
 fn find_splits(moves: [Move]) -> Splits {
@@ -212,6 +232,7 @@ pub spec fn describes<V: Owned>(plan: Plan<V>, entries: Entries<V>) -> Bool {
       plan.splits.has(form) == would_split(entries, plan.steps, form)
     })
     and shows_values(plan.merges, entries, plan.steps)
+    and shows_no_extras(plan.merges, entries, plan.steps)
     and shows_parts(plan.splits, entries, plan.steps)
 }
 
@@ -279,8 +300,35 @@ spec fn shows_values<V: Owned>(merges: Merges<V>, entries: Entries<V>, steps: [S
   }
 }
 
+// Each candidate is one entry, with its value and just those of its spellings that would join the
+// merge. No two have a spelling in common, so no entry is shown twice.
+spec fn shows_no_extras<V: Owned>(merges: Merges<V>, entries: Entries<V>, steps: [Step]) -> Bool {
+  opaque
+
+  every form, candidates in merges {
+    are_disjoint(candidates) and every candidate in candidates {
+      any _, entry in entries {
+        identical(candidate.value, entry.value)
+          and are_bound_for(candidate.spellings, entry.history, steps, form)
+      }
+    }
+  }
+}
+
+spec fn are_disjoint<V: Owned>(candidates: [Candidate<V>]) -> Bool {
+  opaque
+
+  every at, candidate in candidates {
+    every earlier in 0..at {
+      every spelling in candidate.spellings { not candidates[earlier].spellings.has(spelling) }
+    }
+  }
+}
+
 // Each split has one part for each new form of its entry's spellings, and no other.
 spec fn shows_parts<V: Owned>(splits: Splits, entries: Entries<V>, steps: [Step]) -> Bool {
+  opaque
+
   every form, parts in splits {
     entries.get(form) is some(entry)
       and parts.all_distinct(part => part.form)
@@ -346,6 +394,21 @@ spec fn move_together(spellings: [Text], moves: [Move], old_form: Str, new_form:
     and every move in moves {
       if move.old_form == old_form and move.new_form == new_form { spellings.has(move.spelling) }
     }
+}
+
+// Each candidate is what the moves bring to this form from one entry.
+spec fn arrive_as<V: Owned>(
+  candidates: [Candidate<V>],
+  entries: Entries<V>,
+  moves: [Move],
+  form: Str,
+) -> Bool {
+  are_disjoint(candidates) and every candidate in candidates {
+    any old_form, entry in entries {
+      identical(candidate.value, entry.value)
+        and move_together(candidate.spellings, moves, old_form, form)
+    }
+  }
 }
 
 // There's one part for each form that moves go to from this one.

@@ -45,3 +45,49 @@ proof fn splits_show_parts<V: Owned>(
     movers_are_bound_for(part.spellings, moves, entries, steps, form, part.form)
   }
 }
+
+proof fn candidates_arrive_as<V: Owned>(
+  candidates: [Candidate<V>],
+  entries: Entries<V>,
+  arriving: [Move],
+  moves: [Move],
+  form: Str,
+) {
+  require arrive_as(candidates, entries, arriving, form)
+  require every move in arriving { moves.has(move) }
+  require every move in moves {
+    if move.new_form == form { arriving.has(move) }
+  }
+
+  claim arrive_as(candidates, entries, moves, form)
+}
+
+proof fn merges_show_no_extras<V: Owned>(
+  merges: Merges<V>,
+  moves: [Move],
+  entries: Entries<V>,
+  steps: [Step],
+) {
+  require are_moves_of(moves, entries, steps)
+  require every form, candidates in merges { arrive_as(candidates, entries, moves, form) }
+  claim shows_no_extras(merges, entries, steps)
+}
+
+// Maps that are == may be in different orders, so the prover doesn't take this for granted.
+pub proof fn equal_plan_describes<V: Owned + Equal>(
+  plan: Plan<V>,
+  current: Plan<V>,
+  entries: Entries<V>,
+) {
+  require describes(current, entries)
+  require current.steps == plan.steps, current.merges == plan.merges, current.splits == plan.splits
+  claim describes(plan, entries)
+
+  prove every form, candidates in plan.merges {
+    identical(current.merges.get(form), some(candidates))
+  }
+
+  prove every form, parts in plan.splits { identical(current.splits.get(form), some(parts)) }
+  prove shows_no_extras(plan.merges, entries, plan.steps)
+  prove shows_parts(plan.splits, entries, plan.steps)
+}

@@ -100,6 +100,19 @@ test "every switch between two rules agrees with the model, with every word in u
   expect_agreement(edit map, model)
 }
 
+test "adding up the candidates keeps the total of a tally, if nothing splits" (
+  rule: Rule,
+  words: List<Word>,
+) {
+  var map = SpellMap<Int>.new(rule.steps())
+  for word in words { map.get_or_insert(word.text, 0) += 1 }
+  var plan = map.plan(rule.steps() + each_rule().steps())
+  expect plan.splits.is_empty()
+  plan.settle_with(candidates => candidates.sum(candidate => candidate.value))
+  map.apply(plan)
+  expect map.items().sum(item => item.value) == words.size
+}
+
 fn each_rule() -> Rule {
   Rule { trims: each(false, true), folds: each(false, true), drops_dashes: each(false, true) }
 }

@@ -35,6 +35,16 @@ test "one part of a split can merge with another entry" {
     == [Candidate { spellings: ["US"], value: 2 }, Candidate { spellings: ["U.S."], value: 3 }]
 }
 
+test "an entry is one candidate, with just the spellings that would join the merge" {
+  plan = numbered([:fold_case], ["a-b", "ab", "A-b", "a-B", "a-b"])
+    .plan([:remove_punctuation, :replace("B", "b")])
+  expect plan.merges.keys() == ["ab"]
+  expect plan.merges["ab"] == [
+    Candidate { spellings: ["a-b", "a-B"], value: 5 },
+    Candidate { spellings: ["ab"], value: 2 },
+  ]
+}
+
 test "entries that trade forms neither merge nor split" {
   plan = numbered([], ["a", "b"]).plan([:replace("a", "_"), :replace("b", "a"), :replace("_", "b")])
   expect plan.merges.is_empty() and plan.splits.is_empty()
