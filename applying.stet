@@ -2,7 +2,7 @@
 
 import ./entries { Entries, Entry, are_filed_by, share_no_spelling }
 import ./history { History }
-import ./moves { Move, by_new_form, list_moves }
+import ./moves { Move, list_moves }
 import ./normalization { Step, normalize }
 import ./plans { Plan, describes, make_plan }
 
@@ -73,20 +73,26 @@ fn regroup<V: Owned + Copy>(
   claim every form, entry in result { comes_from(entry.history, form, moves) }
 
   var regrouped: Entries<V> = Map()
-  groups = by_new_form(moves)
-  for form, arriving in groups {
-    invariant every move in moves {
-      _rest.has(move.new_form)
-        or (regrouped.get(move.new_form) is some(entry)
-          and has_arrived(move, entry, entries, settled))
+  for at, move in moves {
+    invariant every done in moves[..at] {
+      regrouped.get(done.new_form) is some(entry) and entry.history.has(done.spelling)
     }
 
-    invariant every done, entry in regrouped { comes_from(entry.history, done, moves) }
+    // An entry gets its value from the first move to arrive, and that's right for all the others.
+    invariant every other in moves {
+      if regrouped.get(other.new_form) is some(entry) and entries.get(other.old_form) is some(was) {
+        identical(entry.value, settled.get(other.new_form) else was.value)
+      }
+    }
 
-    history = Map.of(arriving, move => (move.spelling, move.usage))
-    prove comes_from(history, form, moves)
-    value = settled.get(form) else entries[arriving[0].old_form].value
-    regrouped[form] = Entry { history, value }
+    invariant every form, entry in regrouped { comes_from(entry.history, form, moves[..at]) }
+
+    if edit regrouped.get(move.new_form) is some(entry) {
+      entry.history.put(move.spelling, move.usage)
+    } else {
+      value = settled.get(move.new_form) else entries[move.old_form].value
+      regrouped[move.new_form] = Entry { history: history.only(move.spelling, move.usage), value }
+    }
   }
 
   regrouped
@@ -134,9 +140,9 @@ spec fn has_arrived<V: Owned>(
     }
 }
 
-// The history isn't empty, and has only what the moves bring to this form.
+// The history has only what the moves bring to this form.
 spec fn comes_from(history: History, form: Str, moves: [Move]) -> Bool {
-  history.size > 0 and every spelling, usage in history {
+  every spelling, usage in history {
     any move in moves {
       move.spelling == spelling and move.usage == usage and move.new_form == form
     }

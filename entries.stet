@@ -8,11 +8,10 @@ pub data Entry<V: Owned> { history: History, value: V }
 // Each entry, under the normalized form that its spellings share.
 pub type Entries<V: Owned> = Map<Text, Entry<V>>
 
-// Every entry has a spelling, and every spelling is in the entry for its normalized form.
+// Every spelling is in the entry for its normalized form.
 pub spec fn are_filed_by<V: Owned>(entries: Entries<V>, steps: [Step]) -> Bool {
   every form, entry in entries {
-    entry.history.size > 0
-      and every spelling, _ in entry.history { normalize(steps, spelling) == form }
+    every spelling, _ in entry.history { normalize(steps, spelling) == form }
   }
 }
 

@@ -8,9 +8,23 @@ pub type Display = first | latest | most_frequent
 pub data Usage { count: Int, first_use: Int, latest_use: Int }
 
 // Each of an entry's spellings, with its usage.
-pub type History = Map<Text, Usage>
+pub type History = Map<Text, Usage> where it.size > 0
 
 pub data Spelling { text: Text, count: Int }
+
+// Returns a history that has just this spelling.
+pub fn only(spelling: Str, usage: Usage) -> History {
+  claim result.size == 1 and result.get(spelling) == usage
+
+  var history = Map<Text, Usage>()
+  history.put(spelling, usage)
+  history
+}
+
+// Returns the history of a new entry.
+pub fn start(spelling: Str, use_number: Int) -> History {
+  only(spelling, Usage { count: 1, first_use: use_number, latest_use: use_number })
+}
 
 pub fn record(edit history: History, spelling: Str, use_number: Int) {
   claim history.get(spelling) is some(now)
@@ -32,7 +46,6 @@ pub fn record(edit history: History, spelling: Str, use_number: Int) {
 }
 
 pub fn displayed(history: History, display: Display) -> Str {
-  require history.size > 0
   claim is_key_for(result, history, display)
 
   var best = 0
@@ -67,10 +80,11 @@ pub fn oldest_first(history: History) -> List<Spelling> {
 
 // Returns the number of the earliest use of any of the spellings.
 pub fn first_use(history: History) -> Int {
-  require history.size > 0
   claim began_at(history, result)
 
-  history[displayed(history, :first)].first_use
+  var earliest = history.value_at(0).first_use
+  for _, usage in history { earliest = min(earliest, usage.first_use) }
+  earliest
 }
 
 // The key is in the history, and no other spelling there has a better right to be displayed.

@@ -1,6 +1,6 @@
 fn history_of(uses: [Str]) -> History {
-  var history: History = Map()
-  for number, spelling in uses { record(edit history, spelling, number) }
+  var history: History = start(uses[0], 0)
+  for number in 1..uses.size { record(edit history, uses[number], number) }
   history
 }
 

@@ -75,11 +75,11 @@ pub fn SpellMap.put(edit self, spelling: Str, take value: V) -> ignorable V? {
   var replaced: V? = none
   if edit @entries.get(form) is some(entry) {
     replaced = replace(edit entry.value, value)
+    history.record(edit entry.history, spelling, @next_use)
   } else {
-    @entries[form] = Entry { history: Map(), value }
+    @entries[form] = Entry { history: history.start(spelling, @next_use), value }
   }
 
-  history.record(edit @entries[form].history, spelling, @next_use)
   @next_use += 1
   replaced
 }
@@ -87,15 +87,16 @@ pub fn SpellMap.put(edit self, spelling: Str, take value: V) -> ignorable V? {
 // Records a use of the spelling and returns its entry's value, which can be changed in place. If
 // there's no such entry, one is first added with the value given.
 pub fn SpellMap.get_or_insert(edit self, spelling: Str, take value: V) -> edit V {
-  form = @use_or_insert(spelling, value)
-  @entries[form].value
+  at = @use_or_insert(spelling, value)
+  @entries.value_at(at).value
 }
 
-// Does all of get_or_insert but lend the value, and returns the entry's form.
-fn SpellMap.use_or_insert(edit self, spelling: Str, take value: V) -> Text {
-  claim result == @form_of(spelling) and @entries.has(result)
+// Does all of get_or_insert but lend the value, and returns the entry's position.
+fn SpellMap.use_or_insert(edit self, spelling: Str, take value: V) -> Int {
+  claim 0 <= result < @entries.size
+  claim @entries.key_at(result) == @form_of(spelling)
   claim every other: Text {
-    if @form_of(other) == result and not (old self).has(spelling) {
+    if @form_of(other) == @form_of(spelling) and not (old self).has(spelling) {
       identical(@get(other), some(old value))
     } else {
       identical(@get(other), (old self).get(other))
@@ -105,10 +106,14 @@ fn SpellMap.use_or_insert(edit self, spelling: Str, take value: V) -> Text {
   claim @has_recorded(spelling, old self)
 
   form = @form_of(spelling)
-  edit entry = @entries.get_or_insert(form, Entry { history: Map(), value })
-  history.record(edit entry.history, spelling, @next_use)
+  use_number = @next_use
   @next_use += 1
-  form
+  if @entries.position(form) is some(at) {
+    history.record(edit @entries.value_at(at).history, spelling, use_number)
+    return at
+  }
+
+  @entries.position_or_insert(form, Entry { history: history.start(spelling, use_number), value })
 }
 
 // Records a use of a spelling without storing a value, as when someone searches for it. If it
