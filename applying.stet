@@ -50,24 +50,25 @@ pub fn carry_out<V: Owned + Copy + Equal>(plan: Plan<V>, entries: Entries<V>) ->
 
   unsettled = plan.unsettled()
   if not unsettled.is_empty() { fail :unsettled(unsettled) }
-  regroup(entries, list_moves(entries, plan.steps), plan.settled)
+
+  moves = list_moves(entries, plan.steps)
+  proof plans.only_merges_meet(plan, moves, entries)
+  regroup(moves, plan.settled)
 }
 
-fn regroup<V: Owned + Copy>(
-  entries: Entries<V>,
-  moves: [Move],
-  settled: Map<Text, V>,
-) -> Entries<V> {
+fn regroup<V: Owned + Copy>(moves: [Move<V>], settled: Map<Text, V>) -> Entries<V> {
   proved require every one in moves {
     every other in moves {
-      if one.new_form == other.new_form and one.old_form != other.old_form {
+      if one.new_form == other.new_form and not identical(one.value, other.value) {
         settled.has(one.new_form)
       }
     }
   }
 
   claim every move in moves {
-    result.get(move.new_form) is some(entry) and has_arrived(move, entry, entries, settled)
+    result.get(move.new_form) is some(entry)
+      and entry.history.has(move.spelling)
+      and identical(entry.value, settled.get(move.new_form) else move.value)
   }
 
   claim every form, entry in result { comes_from(entry.history, form, moves) }
@@ -80,8 +81,8 @@ fn regroup<V: Owned + Copy>(
 
     // An entry gets its value from the first move to arrive, and that's right for all the others.
     invariant every other in moves {
-      if regrouped.get(other.new_form) is some(entry) and entries.get(other.old_form) is some(was) {
-        identical(entry.value, settled.get(other.new_form) else was.value)
+      if regrouped.get(other.new_form) is some(entry) {
+        identical(entry.value, settled.get(other.new_form) else other.value)
       }
     }
 
@@ -90,7 +91,7 @@ fn regroup<V: Owned + Copy>(
     if edit regrouped.get(move.new_form) is some(entry) {
       entry.history.put(move.spelling, move.usage)
     } else {
-      value = settled.get(move.new_form) else entries[move.old_form].value
+      value = settled.get(move.new_form) else move.value
       regrouped[move.new_form] = Entry { history: history.only(move.spelling, move.usage), value }
     }
   }
@@ -128,20 +129,8 @@ pub spec fn invents_nothing<V: Owned>(before: Entries<V>, after: Entries<V>) -> 
   }
 }
 
-spec fn has_arrived<V: Owned>(
-  move: Move,
-  entry: Entry<V>,
-  before: Entries<V>,
-  settled: Map<Text, V>,
-) -> Bool {
-  entry.history.has(move.spelling)
-    and if before.get(move.old_form) is some(was) {
-      identical(entry.value, settled.get(move.new_form) else was.value)
-    }
-}
-
 // The history has only what the moves bring to this form.
-spec fn comes_from(history: History, form: Str, moves: [Move]) -> Bool {
+spec fn comes_from<V: Owned>(history: History, form: Str, moves: [Move<V>]) -> Bool {
   every spelling, usage in history {
     any move in moves {
       move.spelling == spelling and move.usage == usage and move.new_form == form

@@ -4,16 +4,23 @@ import ./entries { Entries, share_no_spelling }
 import ./history { Usage }
 import ./normalization { Step, normalize }
 
-pub data Move { spelling: Text, usage: Usage, old_form: Text, new_form: Text }
+// A move borrows the value of the entry that it leaves, so that nothing has to look that up again.
+pub data Move<V: Owned> {
+  spelling: Text,
+  usage: Usage,
+  value: read V,
+  old_form: Text,
+  new_form: Text,
+}
 
 // Returns a move for every spelling, oldest first, so that a plan doesn't depend on the order in
 // which the entries happen to be stored.
-pub fn list_moves<V: Owned>(entries: Entries<V>, steps: [Step]) -> List<Move> {
+pub fn list_moves<V: Owned>(entries: Entries<V>, steps: [Step]) -> List<Move<V>> {
   proved require share_no_spelling(entries)
   claim are_moves_of(result, entries, steps)
   claim result.all_distinct(move => move.spelling)
 
-  var moves = List<Move>()
+  var moves = List<Move<V>>()
   for old_form, entry in entries {
     invariant moves.all_distinct(move => move.spelling)
     invariant every move in moves {
@@ -26,7 +33,8 @@ pub fn list_moves<V: Owned>(entries: Entries<V>, steps: [Step]) -> List<Move> {
       invariant moves.all_distinct(move => move.spelling)
       invariant every move in moves { not _rest.has(move.spelling) }
 
-      moves.push(Move { spelling, usage, old_form, new_form: normalize(steps, spelling) })
+      new_form = normalize(steps, spelling)
+      moves.push(Move { spelling, usage, value: entry.value, old_form, new_form })
     }
   }
 
@@ -36,7 +44,7 @@ pub fn list_moves<V: Owned>(entries: Entries<V>, steps: [Step]) -> List<Move> {
   moves
 }
 
-pub fn by_old_form(moves: [Move]) -> Map<Text, List<Move>> {
+pub fn by_old_form<V: Owned>(moves: [Move<V>]) -> Map<Text, List<Move<V>>> {
   claim every move in moves { result.get(move.old_form) is some(group) and group.has(move) }
   claim every form, group in result {
     group.size > 0 and every move in group { move.old_form == form and moves.has(move) }
@@ -49,7 +57,7 @@ pub fn by_old_form(moves: [Move]) -> Map<Text, List<Move>> {
   moves.group_by(move => move.old_form)
 }
 
-pub fn by_new_form(moves: [Move]) -> Map<Text, List<Move>> {
+pub fn by_new_form<V: Owned>(moves: [Move<V>]) -> Map<Text, List<Move<V>>> {
   claim every move in moves { result.get(move.new_form) is some(group) and group.has(move) }
   claim every form, group in result {
     group.size > 0 and every move in group { move.new_form == form and moves.has(move) }
@@ -63,10 +71,11 @@ pub fn by_new_form(moves: [Move]) -> Map<Text, List<Move>> {
 }
 
 // Every move is that of a stored spelling, and every stored spelling has a move.
-pub spec fn are_moves_of<V: Owned>(moves: [Move], entries: Entries<V>, steps: [Step]) -> Bool {
+pub spec fn are_moves_of<V: Owned>(moves: [Move<V>], entries: Entries<V>, steps: [Step]) -> Bool {
   (every move in moves {
     entries.get(move.old_form) is some(entry)
       and entry.history.get(move.spelling) == move.usage
+      and identical(move.value, entry.value)
       and move.new_form == normalize(steps, move.spelling)
   })
     and every form, entry in entries {

@@ -45,7 +45,7 @@ pub fn make_plan<V: Owned + Copy>(entries: Entries<V>, steps: [Step]) -> Plan<V>
 
   // The moves meet exactly where the entries would merge.
   prove every form: Text { meet_at(moves, form) == would_merge(entries, steps, form) }
-  merges = find_merges(entries, moves)
+  merges = find_merges(moves)
   proof merges_show_no_extras(merges, moves, entries, steps)
 
   // They part exactly where an entry would split.
@@ -135,13 +135,14 @@ pub fn Plan.unsettled(self) -> List<Text> {
   @merges.keys().filter(form => not @settled.has(form))
 }
 
-fn find_merges<V: Owned + Copy>(entries: Entries<V>, moves: [Move]) -> Merges<V> {
+fn find_merges<V: Owned + Copy>(moves: [Move<V>]) -> Merges<V> {
+  proved require agree_on_values(moves)
   proved require moves.all_distinct(move => move.spelling)
   claim every form: Text { result.has(form) == meet_at(moves, form) }
-  claim every form, candidates in result { arrive_as(candidates, entries, moves, form) }
+  claim every form, candidates in result { arrive_as(candidates, moves, form) }
   claim every move in moves {
-    if result.get(move.new_form) is some(candidates) and entries.get(move.old_form) is some(entry) {
-      offers(candidates, move.spelling, entry.value)
+    if result.get(move.new_form) is some(candidates) {
+      offers(candidates, move.spelling, move.value)
     }
   }
 
@@ -152,11 +153,11 @@ fn find_merges<V: Owned + Copy>(entries: Entries<V>, moves: [Move]) -> Merges<V>
       merges.has(done) == (groups.has(done) and not _rest.has(done) and meet_at(moves, done))
     }
 
-    invariant every done, candidates in merges { arrive_as(candidates, entries, moves, done) }
+    invariant every done, candidates in merges { arrive_as(candidates, moves, done) }
 
     if arriving.any(move => move.old_form != arriving[0].old_form) {
-      candidates = list_candidates(entries, arriving)
-      proof candidates_arrive_as(candidates, entries, arriving, moves, form)
+      candidates = list_candidates(arriving)
+      proof candidates_arrive_as(candidates, arriving, moves, form)
       merges[form] = candidates
     }
   }
@@ -164,30 +165,40 @@ fn find_merges<V: Owned + Copy>(entries: Entries<V>, moves: [Move]) -> Merges<V>
   merges
 }
 
-fn list_candidates<V: Owned + Copy>(entries: Entries<V>, arriving: [Move]) -> List<Candidate<V>> {
+fn list_candidates<V: Owned + Copy>(arriving: [Move<V>]) -> List<Candidate<V>> {
+  proved require agree_on_values(arriving)
   proved require arriving.size > 0 and arriving.all_distinct(move => move.spelling)
   proved require every move in arriving { move.new_form == arriving[0].new_form }
-  claim arrive_as(result, entries, arriving, arriving[0].new_form)
-  claim every move in arriving {
-    if entries.get(move.old_form) is some(entry) { offers(result, move.spelling, entry.value) }
+  claim arrive_as(result, arriving, arriving[0].new_form)
+  claim every move in arriving { offers(result, move.spelling, move.value) }
+
+  var candidates = Map<Text, Candidate<V>>()
+  for at, move in arriving {
+    invariant every done in arriving[..at] { candidates.has(done.old_form) }
+    invariant every form, candidate in candidates {
+      move_together(candidate.spellings, arriving[..at], form, arriving[0].new_form)
+    }
+
+    invariant every other in arriving {
+      if candidates.get(other.old_form) is some(candidate) {
+        identical(candidate.value, other.value)
+      }
+    }
+
+    if edit candidates.get(move.old_form) is some(candidate) {
+      candidate.spellings.push(move.spelling)
+    } else {
+      candidates[move.old_form] = Candidate { spellings: [move.spelling], value: move.value }
+    }
   }
 
-  groups = by_old_form(arriving)
-  candidates = groups.map((form, moves) => {
-    Candidate { spellings: moves.map(move => move.spelling), value: entries[form].value }
-  })
-
-  // Each candidate stands for the entry that its group of moves came from.
-  prove every at, candidate in candidates {
-    entries.get(groups.key_at(at)) is some(entry)
-      and identical(candidate.value, entry.value)
-      and move_together(candidate.spellings, arriving, groups.key_at(at), arriving[0].new_form)
-  }
-
-  candidates
+  // This moves the values, where values() would copy each a second time.
+  var listed = List<Candidate<V>>()
+  for (_, candidate) in candidates.into_list() { listed.push(candidate) }
+  listed
 }
 
-fn find_splits(moves: [Move]) -> Splits {
+fn find_splits<V: Owned>(moves: [Move<V>]) -> Splits {
   proved require moves.all_distinct(move => move.spelling)
   claim every form: Text { result.has(form) == part_at(moves, form) }
   claim every form, parts in result { leave_as(parts, moves, form) }
@@ -211,7 +222,7 @@ fn find_splits(moves: [Move]) -> Splits {
   splits
 }
 
-fn list_parts(leaving: [Move]) -> List<Part> {
+fn list_parts<V: Owned>(leaving: [Move<V>]) -> List<Part> {
   proved require leaving.size > 0 and leaving.all_distinct(move => move.spelling)
   proved require every move in leaving { move.old_form == leaving[0].old_form }
   claim leave_as(result, leaving, leaving[0].old_form)
@@ -362,8 +373,17 @@ spec fn offers<V: Owned>(candidates: [Candidate<V>], spelling: Str, value: V) ->
   }
 }
 
+// Moves from the same entry have the same value.
+spec fn agree_on_values<V: Owned>(moves: [Move<V>]) -> Bool {
+  every one in moves {
+    every other in moves {
+      if one.old_form == other.old_form { identical(one.value, other.value) }
+    }
+  }
+}
+
 // Moves from different entries arrive at this new form.
-spec fn meet_at(moves: [Move], form: Str) -> Bool {
+spec fn meet_at<V: Owned>(moves: [Move<V>], form: Str) -> Bool {
   any one in moves {
     any other in moves {
       one.new_form == form and other.new_form == form and one.old_form != other.old_form
@@ -372,7 +392,7 @@ spec fn meet_at(moves: [Move], form: Str) -> Bool {
 }
 
 // Moves leave this old form for different entries.
-spec fn part_at(moves: [Move], form: Str) -> Bool {
+spec fn part_at<V: Owned>(moves: [Move<V>], form: Str) -> Bool {
   any one in moves {
     any other in moves {
       one.old_form == form and other.old_form == form and one.new_form != other.new_form
@@ -381,7 +401,12 @@ spec fn part_at(moves: [Move], form: Str) -> Bool {
 }
 
 // These are just the spellings that move from the one form to the other, each listed once.
-spec fn move_together(spellings: [Text], moves: [Move], old_form: Str, new_form: Str) -> Bool {
+spec fn move_together<V: Owned>(
+  spellings: [Text],
+  moves: [Move<V>],
+  old_form: Str,
+  new_form: Str,
+) -> Bool {
   opaque
 
   spellings.size > 0
@@ -397,22 +422,17 @@ spec fn move_together(spellings: [Text], moves: [Move], old_form: Str, new_form:
 }
 
 // Each candidate is what the moves bring to this form from one entry.
-spec fn arrive_as<V: Owned>(
-  candidates: [Candidate<V>],
-  entries: Entries<V>,
-  moves: [Move],
-  form: Str,
-) -> Bool {
+spec fn arrive_as<V: Owned>(candidates: [Candidate<V>], moves: [Move<V>], form: Str) -> Bool {
   are_disjoint(candidates) and every candidate in candidates {
-    any old_form, entry in entries {
-      identical(candidate.value, entry.value)
-        and move_together(candidate.spellings, moves, old_form, form)
+    any move in moves {
+      identical(candidate.value, move.value)
+        and move_together(candidate.spellings, moves, move.old_form, form)
     }
   }
 }
 
 // There's one part for each form that moves go to from this one.
-spec fn leave_as(parts: [Part], moves: [Move], form: Str) -> Bool {
+spec fn leave_as<V: Owned>(parts: [Part], moves: [Move<V>], form: Str) -> Bool {
   parts.all_distinct(part => part.form)
     and (every part in parts { move_together(part.spellings, moves, form, part.form) })
     and every move in moves {

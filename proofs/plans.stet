@@ -4,7 +4,7 @@ part of plans
 
 proof fn movers_are_bound_for<V: Owned>(
   spellings: [Text],
-  moves: [Move],
+  moves: [Move<V>],
   entries: Entries<V>,
   steps: [Step],
   old_form: Str,
@@ -15,7 +15,7 @@ proof fn movers_are_bound_for<V: Owned>(
     and are_bound_for(spellings, entry.history, steps, new_form)
 }
 
-proof fn parts_leave_as(parts: [Part], leaving: [Move], moves: [Move], form: Str) {
+proof fn parts_leave_as<V: Owned>(parts: [Part], leaving: [Move<V>], moves: [Move<V>], form: Str) {
   require leave_as(parts, leaving, form)
   require every move in leaving { moves.has(move) }
   require every move in moves {
@@ -29,7 +29,7 @@ proof fn parts_leave_as(parts: [Part], leaving: [Move], moves: [Move], form: Str
 
 proof fn splits_show_parts<V: Owned>(
   splits: Splits,
-  moves: [Move],
+  moves: [Move<V>],
   entries: Entries<V>,
   steps: [Step],
 ) {
@@ -48,28 +48,27 @@ proof fn splits_show_parts<V: Owned>(
 
 proof fn candidates_arrive_as<V: Owned>(
   candidates: [Candidate<V>],
-  entries: Entries<V>,
-  arriving: [Move],
-  moves: [Move],
+  arriving: [Move<V>],
+  moves: [Move<V>],
   form: Str,
 ) {
-  require arrive_as(candidates, entries, arriving, form)
+  require arrive_as(candidates, arriving, form)
   require every move in arriving { moves.has(move) }
   require every move in moves {
     if move.new_form == form { arriving.has(move) }
   }
 
-  claim arrive_as(candidates, entries, moves, form)
+  claim arrive_as(candidates, moves, form)
 }
 
 proof fn merges_show_no_extras<V: Owned>(
   merges: Merges<V>,
-  moves: [Move],
+  moves: [Move<V>],
   entries: Entries<V>,
   steps: [Step],
 ) {
   require are_moves_of(moves, entries, steps)
-  require every form, candidates in merges { arrive_as(candidates, entries, moves, form) }
+  require every form, candidates in merges { arrive_as(candidates, moves, form) }
   claim shows_no_extras(merges, entries, steps)
 }
 
@@ -90,4 +89,16 @@ pub proof fn equal_plan_describes<V: Owned + Equal>(
   prove every form, parts in plan.splits { identical(current.splits.get(form), some(parts)) }
   prove shows_no_extras(plan.merges, entries, plan.steps)
   prove shows_parts(plan.splits, entries, plan.steps)
+}
+
+// Different values only arrive at the same form if the plan has a merge there.
+pub proof fn only_merges_meet<V: Owned>(plan: Plan<V>, moves: [Move<V>], entries: Entries<V>) {
+  require describes(plan, entries), are_moves_of(moves, entries, plan.steps)
+  claim every one in moves {
+    every other in moves {
+      if one.new_form == other.new_form and not identical(one.value, other.value) {
+        plan.merges.has(one.new_form)
+      }
+    }
+  }
 }
