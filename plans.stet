@@ -110,17 +110,24 @@ pub fn Plan.settle_with(edit self, decide: fn([Candidate<V>]) -> V?) {
     (old @settled).has(form) or identical(@settled.get(form), decide(candidates))
   }
 
-  forms = @unsettled()
-  for turn, form in forms {
-    invariant every other, candidates in @merges {
+  merges = @merges.map((form, candidates) => (form[..], candidates[..]))
+  unsettled = merges.filter(((form, _)) => not @settled.has(form))
+  spec forms = @unsettled()
+  prove merges.map(merge => merge.0) == @merges.keys()
+  prove unsettled.map(merge => merge.0) == forms
+  prove unsettled.size == forms.size
+  prove every merge in unsettled { identical(@merges[merge.0], merge.1) }
+  prove every turn, merge in unsettled { merge.0 == forms[turn] }
+  for turn, (form, candidates) in unsettled {
+    invariant every other, shown in @merges {
       if forms[..turn].has(other) {
-        identical(@settled.get(other), decide(candidates))
+        identical(@settled.get(other), decide(shown))
       } else {
         identical(@settled.get(other), (old @settled).get(other))
       }
     }
 
-    if decide(@merges[form]) is some(value) { @settled[form] = value }
+    if decide(candidates) is some(value) { @settled[form] = value }
   }
 }
 
