@@ -27,7 +27,7 @@ Refusal is Shown {
 }
 
 // Returns the entries that the plan leads to.
-pub fn carry_out<V: Owned + Copy + Equal>(plan: Plan<V>, entries: Entries<V>) -> Entries<V>
+internal fn carry_out<V: Owned + Copy + Equal>(plan: Plan<V>, entries: Entries<V>) -> Entries<V>
     fails Refusal {
   proved require share_no_spelling(entries)
   claim if make_plan(entries, plan.steps) returns current { succeeds == is_ready(plan, current) }

@@ -41,9 +41,13 @@ pub fn record(edit history: History, spelling: Str, use_number: Int) {
 
   unused = Usage { count: 0, first_use: use_number, latest_use: use_number }
   edit usage = history.get_or_insert(spelling, unused)
-  usage.count += 1
+  usage.count = one_more(usage.count)
   usage.latest_use = use_number
 }
+
+// Counts a use. A map that has numbered 2^63 - 1 of them is full, and stops as a full List does. At
+// a billion uses a second, that takes 292 years.
+pub fn one_more(uses: Int) -> Int { uses.checked_add(1) else out_of_memory() }
 
 pub fn displayed(history: History, display: Display) -> Str {
   claim is_key_for(result, history, display)

@@ -15,7 +15,7 @@ pub data Move<V: Owned> {
 
 // Returns a move for every spelling, oldest first, so that a plan doesn't depend on the order in
 // which the entries happen to be stored.
-pub fn list_moves<V: Owned>(entries: Entries<V>, steps: [Step]) -> List<Move<V>> {
+internal fn list_moves<V: Owned>(entries: Entries<V>, steps: [Step]) -> List<Move<V>> {
   proved require share_no_spelling(entries)
   claim are_moves_of(result, entries, steps)
   claim result.all_distinct(move => move.spelling)

@@ -36,7 +36,7 @@ NoSuchMerge is Shown {
   fn text(self) -> Text { "the plan has no merge for \"{@name}\"" }
 }
 
-pub fn make_plan<V: Owned + Copy>(entries: Entries<V>, steps: [Step]) -> Plan<V> {
+internal fn make_plan<V: Owned + Copy>(entries: Entries<V>, steps: [Step]) -> Plan<V> {
   proved require share_no_spelling(entries)
   claim result.steps == steps and result.settled.is_empty()
   claim describes(result, entries)
@@ -56,7 +56,7 @@ pub fn make_plan<V: Owned + Copy>(entries: Entries<V>, steps: [Step]) -> Plan<V>
 }
 
 // Makes a new plan for the same steps, with the choices for those merges that haven't changed.
-pub fn remake_plan<V: Owned + Copy + Equal>(entries: Entries<V>, earlier: Plan<V>) -> Plan<V> {
+internal fn remake_plan<V: Owned + Copy + Equal>(entries: Entries<V>, earlier: Plan<V>) -> Plan<V> {
   proved require share_no_spelling(entries)
   claim result.steps == earlier.steps and describes(result, entries)
   claim keeps_choices(earlier, result)

@@ -2,6 +2,10 @@
 
 pub module
 
+// No guard's proof may rest on a claim. Each user's release would then have to prove the claims for
+// its own values, and those that go by == aren't true of floats. test/as_a_user.sh checks this.
+must not panic
+
 import ./applying { carry_out, is_ready, keeps_values }
 import ./entries { Entries, Entry, are_filed_by, were_used_before }
 import ./history { Usage }
@@ -80,7 +84,7 @@ pub fn SpellMap.put(edit self, spelling: Str, take value: V) -> ignorable V? {
     @entries[form] = Entry { history: history.start(spelling, @next_use), value }
   }
 
-  @next_use += 1
+  @next_use = history.one_more(@next_use)
   replaced
 }
 
@@ -107,7 +111,7 @@ fn SpellMap.use_or_insert(edit self, spelling: Str, take value: V) -> Int {
 
   form = @form_of(spelling)
   use_number = @next_use
-  @next_use += 1
+  @next_use = history.one_more(@next_use)
   if @entries.position(form) is some(at) {
     history.record(edit @entries.value_at(at).history, spelling, use_number)
     return at
@@ -125,7 +129,7 @@ pub fn SpellMap.record_use(edit self, spelling: Str) -> ignorable Bool {
 
   edit entry = @entries.get(@form_of(spelling)) else return false
   history.record(edit entry.history, spelling, @next_use)
-  @next_use += 1
+  @next_use = history.one_more(@next_use)
   true
 }
 

@@ -13,7 +13,8 @@ fn main() {
   print_plan(plan)
   tags.apply(plan) catch refusal { Console.print("refused: {refusal}") }
 
-  plan.settle_with(candidates => candidates.sum(candidate => candidate.value))
+  // A total that's too large for an Int would leave its merge unsettled.
+  plan.settle_with(candidates => Int.of(candidates.sum(candidate => i128(candidate.value))))
   tags.apply(plan)
   print_tags(tags)
 

@@ -21,7 +21,7 @@ fn main() {
 fn switch(edit map: SpellMap<Int>, steps: [Step], size: Int, value: Int) {
   started = Clock.monotonic()
   var plan = map.plan(steps)
-  plan.settle_with(candidates => candidates.sum(candidate => candidate.value))
+  plan.settle_with(candidates => Int.of(candidates.sum(candidate => i128(candidate.value))))
   map.apply(plan)
   if map.size() != size { panic("the number of entries is wrong") }
   if map.items().any(item => item.value != value) { panic("a value is wrong") }

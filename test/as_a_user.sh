@@ -1,0 +1,61 @@
+#!/bin/sh
+# Adds the package to a new project, and checks that using it leaves that project nothing to mend.
+set -eu
+
+package=$PWD
+work=$(mktemp -d)
+trap 'rm -rf "$work"' EXIT
+
+# Runs stet, which has to pass without telling of a guard that could panic.
+quietly() {
+  if ! stet "$@" > "$work/report" 2>&1 || grep -q "unproved" "$work/report"; then
+    cat "$work/report"
+    exit 1
+  fi
+}
+
+expect_output() {
+  quietly prove --time-limit 60
+  output=$(stet run)
+  if [ "$output" != "$1" ]; then
+    echo "expected \"$1\", but got \"$output\""
+    exit 1
+  fi
+}
+
+quietly new "$work/user" tool empty
+cd "$work/user"
+quietly add "$package" local/spellmap
+
+# The README's example.
+sed -n '/^```stet$/,/^```$/p' "$package/README.md" | grep -v '^```' > src/main.stet
+expect_output "Sci-Fi: 4"
+
+# Values of other types. Two floats or two Sets can be == without being identical, so this fails if
+# the project is made to prove the package's claims for them.
+cat > src/main.stet <<'END'
+must not panic
+
+import local/spellmap { SpellMap }
+
+fn keeps_the_second<V: Owned + Copy + Equal>(first: V, second: V) -> Bool {
+  var map = SpellMap<V>.new([])
+  map.put("a", first)
+  map.get_or_insert("A", first) = second
+  map.record_use("A")
+  var plan = map.plan([:fold_case])
+  plan.settle_with(candidates => candidates.last()?.value)
+  map.apply(map.replan(plan))
+  map.key("A") == "a" and map.items().count(item => item.value == second) == 1
+}
+
+fn main() {
+  kept = [
+    keeps_the_second(1.5, 2.5),
+    keeps_the_second<Text>("one", "two"),
+    keeps_the_second(Set.of([1]), Set.of([2])),
+  ]
+  Console.print("{kept.count(is_kept => is_kept)} kept")
+}
+END
+expect_output "3 kept"
