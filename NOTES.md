@@ -20,5 +20,6 @@ SPEC.md is silent on these. Each says what the package does today.
 - Removing an entry forgets its spellings, so storing under one again starts a new history.
 - A plan only covers spellings that were recorded. One that was only looked up may reach another entry afterward, or none.
 - A plan lists its merges, splits, candidates, parts and spellings oldest first.
+- Replacing a value with one that's `==` to it, such as 0.0 with -0.0, doesn't make a plan stale. `keep` keeps the value as the plan showed it.
 - Settling a merge again replaces the earlier choice. Settling one that isn't in the plan fails with `NoSuchMerge`.
 - A `:replace` or `:substitute` step with nothing to look for changes nothing.

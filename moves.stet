@@ -45,9 +45,12 @@ internal fn list_moves<V: Owned>(entries: Entries<V>, steps: [Step]) -> List<Mov
 }
 
 pub fn by_old_form<V: Owned>(moves: [Move<V>]) -> Map<Text, List<Move<V>>> {
-  claim every move in moves { result.get(move.old_form) is some(group) and group.has(move) }
+  claim every move in moves {
+    result.get(move.old_form) is some(group) and is_among(move, group)
+  }
+
   claim every form, group in result {
-    group.size > 0 and every move in group { move.old_form == form and moves.has(move) }
+    group.size > 0 and every move in group { move.old_form == form and is_among(move, moves) }
   }
 
   claim if moves.all_distinct(move => move.spelling) {
@@ -58,9 +61,12 @@ pub fn by_old_form<V: Owned>(moves: [Move<V>]) -> Map<Text, List<Move<V>>> {
 }
 
 pub fn by_new_form<V: Owned>(moves: [Move<V>]) -> Map<Text, List<Move<V>>> {
-  claim every move in moves { result.get(move.new_form) is some(group) and group.has(move) }
+  claim every move in moves {
+    result.get(move.new_form) is some(group) and is_among(move, group)
+  }
+
   claim every form, group in result {
-    group.size > 0 and every move in group { move.new_form == form and moves.has(move) }
+    group.size > 0 and every move in group { move.new_form == form and is_among(move, moves) }
   }
 
   claim if moves.all_distinct(move => move.spelling) {
@@ -83,4 +89,9 @@ pub spec fn are_moves_of<V: Owned>(moves: [Move<V>], entries: Entries<V>, steps:
         any move in moves { move.spelling == spelling and move.old_form == form }
       }
     }
+}
+
+// Unlike has, this finds a move whose value doesn't equal itself.
+pub spec fn is_among<V: Owned>(move: Move<V>, moves: [Move<V>]) -> Bool {
+  any other in moves { identical(other, move) }
 }

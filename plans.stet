@@ -4,7 +4,7 @@ part proofs/plans
 
 import ./entries { Entries, share_no_spelling }
 import ./history { History }
-import ./moves { Move, are_moves_of, by_new_form, by_old_form, list_moves }
+import ./moves { Move, are_moves_of, by_new_form, by_old_form, is_among, list_moves }
 import ./normalization { Step, normalize }
 
 // One of the entries in a merge, with those of its spellings that would join the merged entry.

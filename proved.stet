@@ -1,7 +1,7 @@
 // Laws that can't be claimed on the functions that they're about. Each makes the calls that a user
 // would. This file is only here for its proofs, and the package's users can't import it.
 
-import ./spellmap { Candidate, Plan, SpellMap }
+import ./spellmap { Candidate, Plan, SpellMap, Step }
 
 // The claims of settle_with are only proved for the functions that this package passes it. A table
 // of answers stands for any function that goes by the candidates alone.
@@ -76,3 +76,6 @@ pub fn exchange_by_get(edit map: SpellMap<Int>, spelling: Str, written: Int) -> 
   edit value = try map.get(spelling)
   replace(edit value, written)
 }
+
+// This call has the claims of plan proved for floats too, so that they can't come to depend on ==.
+pub fn plan_for_floats(map: SpellMap<F64>, steps: [Step]) -> Plan<F64> { map.plan(steps) }

@@ -17,9 +17,9 @@ proof fn movers_are_bound_for<V: Owned>(
 
 proof fn parts_leave_as<V: Owned>(parts: [Part], leaving: [Move<V>], moves: [Move<V>], form: Str) {
   require leave_as(parts, leaving, form)
-  require every move in leaving { moves.has(move) }
+  require every move in leaving { is_among(move, moves) }
   require every move in moves {
-    if move.old_form == form { leaving.has(move) }
+    if move.old_form == form { is_among(move, leaving) }
   }
 
   claim leave_as(parts, moves, form)
@@ -53,9 +53,9 @@ proof fn candidates_arrive_as<V: Owned>(
   form: Str,
 ) {
   require arrive_as(candidates, arriving, form)
-  require every move in arriving { moves.has(move) }
+  require every move in arriving { is_among(move, moves) }
   require every move in moves {
-    if move.new_form == form { arriving.has(move) }
+    if move.new_form == form { is_among(move, arriving) }
   }
 
   claim arrive_as(candidates, moves, form)

@@ -104,6 +104,17 @@ test "replanning keeps the choices for merges that haven't changed" {
   expect listing(map) == "a=1,b=9,C=6"
 }
 
+test "a value that's replaced by an equal one doesn't make a plan stale, and the choice stands" {
+  var map = SpellMap<F64>.new([])
+  map.put("a", 0.0)
+  map.put("A", 1.0)
+  var plan = map.plan([:fold_case])
+  plan.keep("a")
+  map.put("a", -0.0)
+  map.apply(plan)
+  expect map.get("a")?.bits() == 0
+}
+
 test "a NaN only stops a plan if it's in a merge" {
   var map = SpellMap<F64>.new([])
   map.put("a", 0.0 / 0.0)
