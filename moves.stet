@@ -22,6 +22,7 @@ internal fn list_moves<V: Owned>(entries: Entries<V>, steps: [Step]) -> List<Mov
 
   var moves = List<Move<V>>()
   for old_form, entry in entries {
+    // The moves so far are from other entries, so none of this one's spellings will be a repeat.
     invariant moves.all_distinct(move => move.spelling)
     invariant every move in moves {
       not _rest.has(move.old_form)
@@ -30,16 +31,11 @@ internal fn list_moves<V: Owned>(entries: Entries<V>, steps: [Step]) -> List<Mov
     }
 
     for spelling, usage in entry.history {
-      invariant moves.all_distinct(move => move.spelling)
-      invariant every move in moves { not _rest.has(move.spelling) }
-
       new_form = normalize(steps, spelling)
       moves.push(Move { spelling, usage, value: entry.value, old_form, new_form })
     }
   }
 
-  prove moves.all_distinct(move => move.spelling)
-  prove are_moves_of(moves, entries, steps)
   moves.sort_by_int(move => move.usage.first_use)
   moves
 }

@@ -112,12 +112,15 @@ pub fn Plan.settle_with(edit self, decide: fn([Candidate<V>]) -> V?) {
 
   merges = @merges.map((form, candidates) => (form[..], candidates[..]))
   unsettled = merges.filter(((form, _)) => not @settled.has(form))
+
+  // These are the merges whose forms unsettled() lists, in the same order.
   spec forms = @unsettled()
   prove merges.map(merge => merge.0) == @merges.keys()
   prove unsettled.map(merge => merge.0) == forms
   prove unsettled.size == forms.size
   prove every merge in unsettled { identical(@merges[merge.0], merge.1) }
   prove every turn, merge in unsettled { merge.0 == forms[turn] }
+
   for turn, (form, candidates) in unsettled {
     invariant every other, shown in @merges {
       if forms[..turn].has(other) {

@@ -202,9 +202,6 @@ pub fn SpellMap.items(self) -> List<Item<V>> {
   prove dated.all_distinct(pair => @form_of(pair.1.key))
   dated.sort_by_int(((first_use, _)) => first_use)
   prove dated.all_distinct(pair => @form_of(pair.1.key))
-  prove every _, entry in @entries {
-    any pair in dated { pair.1.shows(entry, @display) }
-  }
 
   prove every pair in dated {
     @entries.get(@form_of(pair.1.key)) is some(entry)

@@ -1,19 +1,7 @@
-// Lemmas that take what's known of a plan in terms of moves, and restate it in terms of entries.
+// Lemmas about plans. Most take what's known of some moves, and restate it for all the moves or for
+// the entries.
 
 part of plans
-
-proof fn movers_are_bound_for<V: Owned>(
-  spellings: [Text],
-  moves: [Move<V>],
-  entries: Entries<V>,
-  steps: [Step],
-  old_form: Str,
-  new_form: Str,
-) {
-  require are_moves_of(moves, entries, steps), move_together(spellings, moves, old_form, new_form)
-  claim entries.get(old_form) is some(entry)
-    and are_bound_for(spellings, entry.history, steps, new_form)
-}
 
 proof fn parts_leave_as<V: Owned>(parts: [Part], leaving: [Move<V>], moves: [Move<V>], form: Str) {
   require leave_as(parts, leaving, form)
@@ -23,8 +11,6 @@ proof fn parts_leave_as<V: Owned>(parts: [Part], leaving: [Move<V>], moves: [Mov
   }
 
   claim leave_as(parts, moves, form)
-
-  prove every part in parts { move_together(part.spellings, moves, form, part.form) }
 }
 
 proof fn splits_show_parts<V: Owned>(
@@ -36,14 +22,6 @@ proof fn splits_show_parts<V: Owned>(
   require are_moves_of(moves, entries, steps)
   require every form, parts in splits { entries.has(form) and leave_as(parts, moves, form) }
   claim shows_parts(splits, entries, steps)
-
-  prove every form, parts in splits {
-    every part in parts {
-      are_bound_for(part.spellings, entries[form].history, steps, part.form)
-    }
-  } by {
-    movers_are_bound_for(part.spellings, moves, entries, steps, form, part.form)
-  }
 }
 
 proof fn candidates_arrive_as<V: Owned>(
