@@ -9,6 +9,11 @@ test "spellings with the same form share an entry, and others don't" {
   expect not map.has("York") and map.key("York") is none and map.spellings("York") == []
 }
 
+test "normalize gives the form that a map with those steps uses" {
+  expect normalize([:trim, :fold_case], " New York") == "new york"
+  expect caseless().form_of(" New York") == "new york"
+}
+
 test "the key is displayed as it was written, in whichever way is asked for" {
   var map = caseless()
   for spelling in [" Rust", "RUST", "RUST", "rUsT "] { map.put(spelling, 0) }

@@ -94,3 +94,5 @@ test "settle_with asks once about each unsettled merge, oldest first" {
   expect asked == ["c", "b"]
   expect plan.settled == Map.of_pairs([("a", 2), ("b", 9)])
 }
+
+expect "{NoSuchMerge { name: "zig" }}" == `the plan has no merge for "zig"`
