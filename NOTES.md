@@ -13,6 +13,7 @@ SPEC.md is silent on these. Each says what the package does today.
 4. The plan shows me every merge and every split, and what I approve is what happens.
 5. Looking at a plan, or having one refused, changes nothing in my map.
 6. Changing the normalization forgets none of my spellings, nor when and how often I used them.
+7. Nothing that I pass the package makes it panic, short of running out of room.
 
 ## Other rules
 - If several spellings are the most frequent, the one that was seen first is displayed.

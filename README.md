@@ -65,12 +65,36 @@ You have to settle every merge, and `plan.unsettled()` lists the forms that are 
 - `:incomparable(form)` means that a value in that merge doesn't equal itself, as a NaN doesn't. Replace it in the map first.
 
 ## What's proved
-The proofs are checked for maps of Int, and cover calls that return.
-- A value that you `put` is reached by exactly the spellings with the same normalized form. `put`, `record_use` and `remove` leave the other entries' values and spellings alone.
-- `key` returns a recorded spelling of that entry, and it's the first, latest or most frequent, as asked. `put` and `record_use` record exactly the spelling that they're given.
-- A plan has a merge or a split for exactly the forms where one would happen, and a merge shows every spelling that would join it, with its value.
+**Storing and looking up**
+- A value that you `put` is reached by exactly the spellings with the same normalized form. `put`, `get_or_insert`, `record_use` and `remove` leave the other entries' values and spellings alone.
+- `get_or_insert` lends the entry's own value, or the one that you gave if the entry is new. What you write there, or through `get`, changes that entry's value and no other.
+- `put`, `get_or_insert` and a `record_use` that reaches an entry record exactly the spelling that they're given. `get` records nothing.
+
+**Showing keys**
+- `key` returns a recorded spelling of that entry, and it's the first, latest or most frequent, as asked.
+- `items` lists each entry exactly once, oldest first, with such a key and its own value.
+- `spellings` lists each of the entry's spellings exactly once, oldest first, with its count.
+
+**Changing the normalization**
+- A plan has a merge or a split for exactly the forms where one would happen.
+- A merge has exactly one candidate for each entry that would join it, and no others. Each has that entry's value, and lists just those of its spellings that would join, once each.
+- A split has exactly one part for each new form of its entry's spellings. Each lists just the spellings that would get that form, once each.
+- `settle` and `keep` settle just the merge that you name. `settle_with` asks your function once about each unsettled merge, and settles it with the answer. It never settles one that you skip, or replaces an earlier choice. None of them changes the plan's steps, merges or splits.
 - After `apply`, every recorded spelling has the value that it had, unless that value was shown in a merge that you settled. Then it has the one that you chose. No spelling is forgotten or made up, and each keeps its count and its age.
 - `apply` succeeds exactly when the plan shows what a new one would and all its merges are settled. It checks that on every call, and a refusal changes nothing.
 - `replan` keeps a choice exactly when its merge is unchanged.
 
-What each step does to text is only tested. So are `items`, `spellings`, `settle_with`, edits made in place, the parts of a split, how a merge groups its spellings into candidates, the order of a plan, and which refusal you get. tests/model.tests compares the package with a slow model, and test/large.stet tries it at size.
+**The package never panics,** and has no unproved guards, so code under `must not panic` can call it.
+
+### Where the proofs stop
+- The rules above are proved for maps of Int, and what `plan` shows is proved for F64 too. They cover calls that return.
+- `apply` and `replan` compare values with `==`. For other types they can miss a change that `==` does, such as 0.0 becoming -0.0.
+- The package can still run out of memory. A map also stops that way once it has recorded 2^63 - 1 uses, so `stet needs` lists the opt-out `out_of_memory`.
+- Your own code can still panic, as a sum that overflows in your `settle_with` function would.
+- A function that's passed to `settle_with` is stood in for by two, in proved.stet. One gives any answer for any candidates, and the other gives any answer at any turn.
+
+### What's only tested
+- How `normalize` runs the steps, and what each does to text. The proofs go by whatever it returns.
+- The order in which a plan lists things, which refusal you get, and the wording of messages.
+
+tests/model.tests compares the package with a slow model, and test/large.stet tries it at size. test/as_a_user.sh adds it to a new project, and there runs the example above and maps of other types.
