@@ -24,6 +24,16 @@ test "removing accents leaves the marks of other scripts alone" {
   expect normalize([:remove_accents], word) == word
 }
 
+test "removing accents doesn't turn a symbol into its opposite" {
+  expect normalize([:remove_accents], "é ≠ e, é ∉ ASCII") == "e ≠ e, e ∉ ASCII"
+}
+
+test "a mark that's an accent on a Latin letter stays on a digit, or in another script" {
+  // A recurring decimal, the Syriac for "kings" (without the dots, "king"), and a Thai letter.
+  word = each("0.3\u{307}", "ܡܠܟ\u{308}ܐ", "ก\u{331}")
+  expect normalize([:remove_accents], word) == word
+}
+
 test "removing punctuation keeps symbols" {
   expect normalize([:remove_punctuation], "¿«to-do_list»’s?") == "todolists"
   expect normalize([:remove_punctuation], "C++ C# $5") == "C++ C $5"
