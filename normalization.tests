@@ -65,3 +65,68 @@ test "padding and ASCII capitals never matter after trim and fold_case" (text: T
 test "collapsing and trimming leaves the words, one space apart" (text: Text) {
   expect normalize([:collapse_spaces, :trim], text) == unicode.words(text).join(" ")
 }
+
+// A step that changed more than it's meant to would make one key of two. So these tests go through
+// all of Unicode, and judge by its lists of properties.
+
+// Returns the characters that have any of these properties.
+fn chars_with(properties: [Str]) -> Set<Char> {
+  var chars = Set<Char>()
+  for property in properties {
+    ranges = unicode.property_ranges(property) else panic("Unicode has no such property")
+    for range in ranges.chunks(2) {
+      for code in range[0]..=range[1] {
+        if Char.of(u32(code)) is some(char) { chars.add(char) }
+      }
+    }
+  }
+
+  chars
+}
+
+// Letters, marks, numbers, punctuation, symbols, spaces, controls and invisible formatting.
+fn all_chars() -> Set<Char> { chars_with(["L", "M", "N", "P", "S", "Z", "Cc", "Cf"]) }
+
+fn letters_that_lose_accents() -> Set<Char> {
+  chars_with(["Latin", "Greek", "Cyrillic"]).intersection(chars_with(["L"]))
+}
+
+test "a step that removes a kind of character removes all of those, and changes no other" {
+  (step, property) = each(
+    (Step.trim, "White_Space"),
+    (Step.remove_spaces, "White_Space"),
+    (Step.remove_punctuation, "P"),
+  )
+
+  removed = chars_with([property])
+  for char in all_chars() {
+    expect normalize([step], "{char}") == if removed.has(char) { "" } else { "{char}" }
+  }
+}
+
+test "folding case changes no character that has no case" {
+  for char in all_chars().difference(chars_with(["Cased"])) {
+    expect normalize([:fold_case], "{char}") == "{char}"
+  }
+}
+
+test "every Latin, Greek and Cyrillic letter loses its accents" {
+  for letter in letters_that_lose_accents() {
+    bare = unicode.nfd("{letter}").char_list()[0]
+    expect normalize([:remove_accents], "{letter}\u{323}\u{301}") == "{bare}"
+  }
+}
+
+test "nothing else loses a mark, even after a letter that does" {
+  added = each("", "\u{301}")
+  for char in all_chars().difference(letters_that_lose_accents()).difference(chars_with(["M"])) {
+    expect normalize([:remove_accents], "é{char}{added}") == unicode.nfc("e{char}{added}")
+  }
+}
+
+test "a letter keeps its other marks, and still loses an accent that follows them" {
+  for mark in chars_with(["M"]) {
+    expected = if mark is '\u{300}'..='\u{36f}' { "e" } else { unicode.nfc("e{mark}") }
+    expect normalize([:remove_accents], "e{mark}\u{301}") == expected
+  }
+}
