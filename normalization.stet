@@ -38,7 +38,7 @@ fn Step.apply(self, text: Str) -> Text {
     :fold_case => unicode.fold_full(text)
     :nfc => unicode.nfc(text)
     :nfkc => unicode.nfkc(text)
-    :remove_accents => unicode.nfc(replace_chars(unicode.nfd(text), "", is_accent))
+    :remove_accents => remove_accents(text)
     :remove_punctuation => replace_chars(text, "", is_punctuation)
     :replace(part, replacement) => text.replace(part, replacement)
     :substitute(listed, replacement) =>
@@ -70,8 +70,26 @@ fn collapse_spaces(text: Str) -> Text {
   collapsed
 }
 
-// Only the block of Combining Diacritical Marks counts. Other marks, such as the vowels of Hindi
-// and Thai, are what tells one word from another.
+// Whether a mark is an accent depends on what it's on. The stroke that makes ≠ of =, and the dots
+// that make a Syriac noun plural, are in the same block as the accents of é and ü.
+fn remove_accents(text: Str) -> Text {
+  var kept = "", base: Char? = none
+  for char in unicode.nfd(text).chars {
+    if is_accent(char) and base is some(marked) and takes_accents(marked) { continue }
+    if not is_mark(char) { base = char }
+    kept.push_char(char)
+  }
+
+  unicode.nfc(kept)
+}
+
+fn takes_accents(char: Char) -> Bool {
+  unicode.is_letter(char) and unicode.script(char) is :latin | :greek | :cyrillic
+}
+
+// Only the block of Combining Diacritical Marks counts.
 fn is_accent(char: Char) -> Bool { char is '\u{300}'..='\u{36f}' }
+
+fn is_mark(char: Char) -> Bool { unicode.category(char).label.starts_with("M") }
 
 fn is_punctuation(char: Char) -> Bool { unicode.category(char).label.starts_with("P") }
