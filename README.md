@@ -1,7 +1,7 @@
 # spellmap
 A Stet map that treats differently written keys as one, and still shows each key as someone wrote it. You describe the normalization as a list of steps. To change it later, you get a plan of merges and splits to approve.
 
-Add it to your project with `stet add PATH/TO/THIS/FOLDER local/spellmap`.
+Add it to your project with `stet add PATH/TO/THIS/FOLDER local/spellmap`. If your limits ban opt-outs, also add the line `only deps/local.spellmap may use prelude.out_of_memory` to them.
 
 ```stet
 import local/spellmap { SpellMap }

@@ -31,6 +31,16 @@ quietly add "$package" local/spellmap
 sed -n '/^```stet$/,/^```$/p' "$package/README.md" | grep -v '^```' > src/main.stet
 expect_output "Sci-Fi: 4"
 
+# The README's line for a program that bans opt-outs. The ban stays for the rest of this script.
+allowance=$(grep -o 'only deps/[^`]*' "$package/README.md")
+awk -v allowance="$allowance" '
+  { print }
+  /^limits / { print "  " allowance; print "  nobody may use other opt-outs" }
+' package.stet > "$work/limited"
+grep -q "nobody may use" "$work/limited"
+mv "$work/limited" package.stet
+expect_output "Sci-Fi: 4"
+
 # Values of other types. Two floats or two Sets can be == without being identical, so this fails if
 # the project is made to prove the package's claims for them.
 cat > src/main.stet <<'END'
