@@ -47,7 +47,7 @@ Each runs once, in the order given, so put `:trim` after any step that can leave
 | `:remove_accents` | Takes the accents off Latin, Greek and Cyrillic letters, so é becomes e and й becomes и, and then does what `:nfc` does. It leaves ø, ł, symbols such as ≠ and the marks of other scripts alone. |
 | `:remove_punctuation` | Removes Unicode punctuation, which includes # and &, but not + or $. |
 | `:replace("&", " and ")` | Replaces each occurrence of a text. |
-| `:substitute("-_", " ")` | Replaces each of the listed characters with a text, which may be empty. |
+| `:substitute("-_", " ")` | Replaces each of the listed characters with a text, which may be empty. A character here is one code point, so use `:replace` for one that's made of several, such as ❤️, a flag or an e with a separate accent. |
 
 ## Changing the normalization
 `map.plan(steps)` returns a plan, and changes nothing.

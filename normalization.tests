@@ -52,6 +52,16 @@ test "substitute replaces each of the listed characters" {
   expect normalize([:substitute("", "x")], "ab") == "ab"
 }
 
+test "substitute goes by code points, so an emoji that has two needs replace" {
+  heart = "❤\u{fe0f}"
+  expect normalize([:substitute(heart, "love")], "I {heart} NY") == "I lovelove NY"
+  expect normalize([:replace(heart, "love")], "I {heart} NY") == "I love NY"
+
+  // Each of these lists would be a single character to a reader.
+  expect normalize([:substitute("\r\n", "")], "a\rb\nc") == "abc"
+  expect normalize([:substitute("-\u{200c}", " ")], "a-b\u{200c}c") == "a b c"
+}
+
 test "steps run in the order given" {
   expect normalize([:substitute("-", " "), :trim], "-a-") == "a"
   expect normalize([:trim, :substitute("-", " ")], "-a-") == " a "
