@@ -64,6 +64,8 @@ You have to settle every merge, and `plan.unsettled()` lists the forms that are 
 - `:stale` means that the map has changed in a way that alters the merges or splits. Other changes are fine. `map.replan(plan)` returns a new plan, with your choices for the merges that haven't changed.
 - `:incomparable(form)` means that a value in that merge doesn't equal itself, as a NaN doesn't. Replace it in the map first.
 
+**Between `plan` and `apply`, don't change a value in a way that `==` can't see,** such as the order of a Set, or a field that your own `equals` ignores. If that entry is in a merge, the plan isn't stale, and your earlier choice overwrites the change.
+
 ## What's proved
 **Storing and looking up**
 - A value that you `put` is reached by exactly the spellings with the same normalized form. `put`, `get_or_insert`, `record_use` and `remove` leave the other entries' values and spellings alone.
@@ -88,7 +90,7 @@ You have to settle every merge, and `plan.unsettled()` lists the forms that are 
 
 ### Where the proofs stop
 - The rules above are proved for maps of Int, and what `plan` shows is proved for F64 too. They cover calls that return.
-- `apply` and `replan` compare values with `==`. For other types they can miss a change that `==` does, such as 0.0 becoming -0.0.
+- `apply` and `replan` compare values with `==`. So for other types, a value that a merge discards may only be `==` to the one that you were shown.
 - The package can still run out of memory. A map also stops that way once it has recorded 2^63 - 1 uses, so `stet needs` lists the opt-out `out_of_memory`.
 - Your own code can still panic, as a sum that overflows in your `settle_with` function would.
 - A function that's passed to `settle_with` is stood in for by two, in proved.stet. One gives any answer for any candidates, and the other gives any answer at any turn.
@@ -97,4 +99,4 @@ You have to settle every merge, and `plan.unsettled()` lists the forms that are 
 - How `normalize` runs the steps, and what each does to text. The proofs go by whatever it returns.
 - The order in which a plan lists things, which refusal you get, and the wording of messages.
 
-tests/model.tests compares the package with a slow model, and test/large.stet tries it at size. test/as_a_user.sh adds it to a new project, and there runs the example above and maps of other types.
+normalization.tests tries the steps for spaces, punctuation, case and accents on all of Unicode. tests/model.tests compares the package with a slow model, and test/large.stet tries it at size. test/as_a_user.sh adds it to a new project, and there runs the example above and maps of other types.

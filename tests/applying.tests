@@ -115,6 +115,25 @@ test "a value that's replaced by an equal one doesn't make a plan stale, and the
   expect map.get("a")?.bits() == 0
 }
 
+type Person { id: Int, note: Text }
+
+Person is Equal {
+  fn equals(self, other: Person) -> Bool { @id == other.id }
+}
+
+test "an edit that == can't see is only lost if its entry is in a merge" {
+  var map = SpellMap<Person>.new([])
+  for id, name in ["ann", "Ann", "Bob"] { map.put(name, Person { id, note: "planned" }) }
+  var plan = map.plan([:fold_case])
+  plan.keep("ann")
+  for name in ["ann", "Bob"] {
+    if edit map.get(name) is some(person) { person.note = "edited" }
+  }
+
+  map.apply(plan)
+  expect map.items().map(item => item.value.note) == ["planned", "edited"]
+}
+
 test "a NaN only stops a plan if it's in a merge" {
   var map = SpellMap<F64>.new([])
   map.put("a", 0.0 / 0.0)
