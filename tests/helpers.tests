@@ -10,3 +10,15 @@ pub fn numbered(steps: [Step], spellings: [Str]) -> SpellMap<Int> {
 pub fn listing(map: SpellMap<Int>) -> Text {
   map.items().map(item => "{item.key}={item.value}").join(",")
 }
+
+// Customers are == when their ids are, so == can't see a new email.
+pub type Customer { id: Int, pub email: Text }
+
+pub fn Customer.new(id: Int, email: Str) -> Customer { Customer { id, email } }
+
+// All that a customer holds, for a test to compare.
+pub fn Customer.fields(self) -> (Int, Text) { (@id, @email) }
+
+pub Customer is Equal {
+  fn equals(self, other: Customer) -> Bool { @id == other.id }
+}
