@@ -4,7 +4,7 @@ import ./entries { Entries, Entry, are_filed_by, share_no_spelling }
 import ./history { History }
 import ./moves { Move, list_moves }
 import ./normalization { Step, normalize }
-import ./plans { Plan, describes, make_plan }
+import ./plans { Plan, lists_joiners, make_plan }
 
 pub type Refusal =
   // The map has changed, so that the plan no longer shows what would happen.
@@ -31,28 +31,29 @@ internal fn carry_out<V: Owned + Copy + Equal>(plan: Plan<V>, entries: Entries<V
     fails Refusal {
   proved require share_no_spelling(entries)
   claim if make_plan(entries, plan.steps) returns current { succeeds == is_ready(plan, current) }
-  claim if succeeds {
-    describes(plan, entries) and are_filed_by(result, plan.steps)
-  }
-
+  claim if succeeds { are_filed_by(result, plan.steps) }
   claim if succeeds { keeps_values(entries, result, plan) }
   claim if succeeds { invents_nothing(entries, result) }
+  claim if succeeds { lists_joiners(plan.merges, entries, plan.steps) }
 
   // The plan is compared with the entries themselves. A revision number would miss an edit made
   // through get, or a plan that came from a copy of the map.
   current = make_plan(entries, plan.steps)
   for form, candidates in current.merges {
-    if candidates != candidates { fail :incomparable(form) }
+    if candidates != candidates {
+      proof plans.incomparable_merge_differs(current.merges, plan.merges, form)
+      fail :incomparable(form)
+    }
   }
 
   if current.merges != plan.merges or current.splits != plan.splits { fail :stale }
-  proof plans.equal_plan_describes(plan, current, entries)
+  proof plans.equal_merges_list_joiners(plan.merges, current, entries)
 
   unsettled = plan.unsettled()
   if not unsettled.is_empty() { fail :unsettled(unsettled) }
 
   moves = list_moves(entries, plan.steps)
-  proof plans.only_merges_meet(plan, moves, entries)
+  proof plans.only_merges_meet(current, moves, entries)
   regroup(moves, plan.settled)
 }
 

@@ -268,12 +268,10 @@ pub spec fn keeps_choices<V: Owned + Equal>(earlier: Plan<V>, later: Plan<V>) ->
   }
 }
 
-// The user has settled a merge that showed this spelling with this value.
-pub spec fn Plan.gives_up(self, spelling: Str, value: V) -> Bool {
+// The user has settled a merge that showed this spelling.
+pub spec fn Plan.gives_up(self, spelling: Str) -> Bool {
   form = normalize(@steps, spelling)
-  @settled.has(form)
-    and @merges.get(form) is some(candidates)
-    and offers(candidates, spelling, value)
+  @settled.has(form) and @merges.get(form) is some(candidates) and lists(candidates, spelling)
 }
 
 // The two plans differ at most in their choices.
@@ -307,6 +305,15 @@ spec fn would_reach(history: History, steps: [Step], form: Str) -> Bool {
 spec fn would_split<V: Owned>(entries: Entries<V>, steps: [Step], form: Str) -> Bool {
   entries.get(form) is some(entry) and any one, _ in entry.history {
     any other, _ in entry.history { normalize(steps, one) != normalize(steps, other) }
+  }
+}
+
+// Each merge shows every spelling that would join it.
+pub spec fn lists_joiners<V: Owned>(merges: Merges<V>, entries: Entries<V>, steps: [Step]) -> Bool {
+  every _, entry in entries {
+    every spelling, _ in entry.history {
+      if merges.get(normalize(steps, spelling)) is some(candidates) { lists(candidates, spelling) }
+    }
   }
 }
 
@@ -374,6 +381,11 @@ spec fn are_bound_for(spellings: [Text], history: History, steps: [Step], form: 
     and every spelling, _ in history {
       if normalize(steps, spelling) == form { spellings.has(spelling) }
     }
+}
+
+// One of the candidates has this spelling.
+spec fn lists<V: Owned>(candidates: [Candidate<V>], spelling: Str) -> Bool {
+  any candidate in candidates { candidate.spellings.has(spelling) }
 }
 
 // One of the candidates shows this spelling with this value.

@@ -1,6 +1,7 @@
 // Laws that can't be claimed on the functions that they're about. Each makes the calls that a user
 // would. This file is only here for its proofs, and the package's users can't import it.
 
+import ./plans
 import ./spellmap { Candidate, Plan, SpellMap, Step }
 
 // The claims of settle_with are only proved for the functions that this package passes it. A table
@@ -79,3 +80,22 @@ pub fn exchange_by_get(edit map: SpellMap<Int>, spelling: Str, written: Int) -> 
 
 // This call has the claims of plan proved for floats too, so that they can't come to depend on ==.
 pub fn plan_for_floats(map: SpellMap<F64>, steps: [Step]) -> Plan<F64> { map.plan(steps) }
+
+// A spelling that's kept has exactly the value that it had just before the plan was applied,
+// whenever the plan was made. This is for floats, since == can't tell 0.0 from -0.0.
+pub fn keep_and_apply(edit map: SpellMap<F64>, take plan: Plan<F64>, spelling: Str) {
+  claim if succeeds { identical(map.get(spelling), (old map).get(spelling)) }
+
+  plan.keep(spelling)
+  map.apply(plan)
+}
+
+// Where == sees every difference, a plan that's approved has shown exactly what was at stake.
+pub fn apply_for_ints(edit map: SpellMap<Int>, plan: Plan<Int>) {
+  claim if succeeds { plans.describes(plan, (old map).stored()) }
+
+  current = map.plan(plan.steps)
+  spec entries = map.stored()
+  map.apply(plan)
+  proof plans.equal_plan_describes(plan, current, entries)
+}

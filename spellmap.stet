@@ -236,13 +236,13 @@ pub fn SpellMap.apply<V: Owned + Copy + Equal>(edit self, plan: Plan<V>) fails R
   }
 
   claim if fails { identical(self, old self) } else { @display == old @display }
-  claim if succeeds { describes(plan, old @entries) and @steps == plan.steps }
+  claim if succeeds { @steps == plan.steps }
   claim if succeeds { keeps_values(old @entries, @entries, plan) }
 
-  // No value is discarded unless the user was shown it, in a merge that they then settled.
+  // No value is discarded unless the user has settled its merge.
   claim every spelling: Text {
-    if (old self).usage(spelling) is not none and (old self).get(spelling) is some(value) {
-      identical(@get(spelling), some(value)) or plan.gives_up(spelling, value)
+    if (old self).usage(spelling) is not none {
+      identical(@get(spelling), (old self).get(spelling)) or plan.gives_up(spelling)
     }
   }
 
@@ -264,6 +264,9 @@ internal spec fn SpellMap.usage(self, spelling: Str) -> Usage? {
   entry = try @entries.get(@form_of(spelling))
   entry.history.get(spelling)
 }
+
+// The entries, for the laws in proved.stet.
+internal spec fn SpellMap.stored(self) -> Entries<V> { @entries }
 
 // The map remembers one more use of this spelling, as its latest, and nothing new of any other.
 internal spec fn SpellMap.has_recorded(self, spelling: Str, before: SpellMap<V>) -> Bool {

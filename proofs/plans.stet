@@ -80,3 +80,31 @@ pub proof fn only_merges_meet<V: Owned>(plan: Plan<V>, moves: [Move<V>], entries
     }
   }
 }
+
+pub proof fn incomparable_merge_differs<V: Owned + Equal>(
+  merges: Merges<V>,
+  other: Merges<V>,
+  form: Str,
+) {
+  require merges.get(form) is some(candidates) and candidates != candidates
+  claim merges != other
+
+  prove any candidate in merges[form] { candidate.value != candidate.value }
+  prove other.get(form) != merges.get(form)
+}
+
+pub proof fn equal_merges_list_joiners<V: Owned + Equal>(
+  merges: Merges<V>,
+  current: Plan<V>,
+  entries: Entries<V>,
+) {
+  require describes(current, entries), current.merges == merges
+  claim lists_joiners(merges, entries, current.steps)
+
+  prove lists_joiners(current.merges, entries, current.steps)
+  prove every form, candidates in merges {
+    current.merges.get(form) is some(now)
+      and now.size == candidates.size
+      and every at, candidate in now { candidate.spellings == candidates[at].spellings }
+  }
+}
