@@ -54,8 +54,8 @@ Each runs once, in the order given, so put `:trim` after any step that can leave
 - `plan.merges` maps a new form to the candidates that would collide there, each with its `spellings` and `value`.
 - `plan.splits` maps a current form to the parts that it would split into, each with its `form` and `spellings`. **Every part gets a copy of the value,** so a tally is then counted in each.
 
-You have to settle every merge, and `plan.unsettled()` lists the forms that are left.
-- `plan.keep(spelling)` keeps the value of the candidate that has this spelling.
+You have to settle every merge, and `plan.unsettled()` lists the forms that are left. `plan.settled` shows each choice, as `:kept(spelling)` or `:given(value)`.
+- `plan.keep(spelling)` keeps the value that this spelling has when the plan is applied.
 - `plan.settle(form, value)` gives the merged entry any value.
 - `plan.settle_with(decide)` asks your function about each unsettled merge. It returns a value, or none to skip it.
 
@@ -64,7 +64,7 @@ You have to settle every merge, and `plan.unsettled()` lists the forms that are 
 - `:stale` means that the map has changed in a way that alters the merges or splits. Other changes are fine. `map.replan(plan)` returns a new plan, with your choices for the merges that haven't changed.
 - `:incomparable(form)` means that a value in that merge doesn't equal itself, as a NaN doesn't. Replace it in the map first.
 
-**Between `plan` and `apply`, don't change a value in a way that `==` can't see,** such as the order of a Set, or a field that your own `equals` ignores. If that entry is in a merge, the plan isn't stale, and your earlier choice overwrites the change.
+**A value that you give stands even over a later edit that `==` can't see,** such as a new order in a Set, or a change to a field that your own `equals` ignores. That edit doesn't make the plan stale, so `apply` overwrites it. This goes for `settle_with` too, even if your function returns a candidate's value. Use `keep` to have the value as it is when you apply the plan.
 
 ## What's proved
 **Storing and looking up**
@@ -82,14 +82,14 @@ You have to settle every merge, and `plan.unsettled()` lists the forms that are 
 - A merge has exactly one candidate for each entry that would join it, and no others. Each has that entry's value, and lists just those of its spellings that would join, once each.
 - A split has exactly one part for each new form of its entry's spellings. Each lists just the spellings that would get that form, once each.
 - `settle` and `keep` settle just the merge that you name. `settle_with` asks your function once about each unsettled merge, and settles it with the answer. It never settles one that you skip, or replaces an earlier choice. None of them changes the plan's steps, merges or splits.
-- After `apply`, every recorded spelling has the value that it had, unless that value was shown in a merge that you settled. Then it has the one that you chose. No spelling is forgotten or made up, and each keeps its count and its age.
+- After `apply`, every recorded spelling has the value that it had, unless that value was shown in a merge that you settled. Then it has the one that you gave, or exactly the one that the kept spelling had just before. No spelling is forgotten or made up, and each keeps its count and its age.
 - `apply` succeeds exactly when the plan shows what a new one would and all its merges are settled. It checks that on every call, and a refusal changes nothing.
 - `replan` keeps a choice exactly when its merge is unchanged.
 
 **The package never panics,** and has no unproved guards, so code under `must not panic` can call it.
 
 ### Where the proofs stop
-- The rules above are proved for maps of Int, and what `plan` shows is proved for F64 too. They cover calls that return.
+- The rules above are proved for maps of Int, and those about `plan`, `keep` and the values after `apply` for F64 too, where `==` can't tell 0.0 from -0.0. They cover calls that return.
 - `apply` and `replan` compare values with `==`. So for other types, a value that a merge discards may only be `==` to the one that you were shown.
 - The package can still run out of memory. A map also stops that way once it has recorded 2^63 - 1 uses, so `stet needs` lists the opt-out `out_of_memory`.
 - Your own code can still panic, as a sum that overflows in your `settle_with` function would.

@@ -4,7 +4,7 @@ import ./entries { Entries, Entry, are_filed_by, share_no_spelling }
 import ./history { History }
 import ./moves { Move, list_moves }
 import ./normalization { Step, normalize }
-import ./plans { Plan, lists_joiners, make_plan }
+import ./plans { Choice, Plan, lists_joiners, lists_no_strangers, make_plan }
 
 pub type Refusal =
   // The map has changed, so that the plan no longer shows what would happen.
@@ -35,6 +35,7 @@ internal fn carry_out<V: Owned + Copy + Equal>(plan: Plan<V>, entries: Entries<V
   claim if succeeds { keeps_values(entries, result, plan) }
   claim if succeeds { invents_nothing(entries, result) }
   claim if succeeds { lists_joiners(plan.merges, entries, plan.steps) }
+  claim if succeeds { lists_no_strangers(plan.merges, entries) }
 
   // The plan is compared with the entries themselves. A revision number would miss an edit made
   // through get, or a plan that came from a copy of the map.
@@ -57,7 +58,8 @@ internal fn carry_out<V: Owned + Copy + Equal>(plan: Plan<V>, entries: Entries<V
   regroup(moves, plan.settled)
 }
 
-fn regroup<V: Owned + Copy>(moves: [Move<V>], settled: Map<Text, V>) -> Entries<V> {
+fn regroup<V: Owned + Copy>(moves: [Move<V>], settled: Map<Text, Choice<V>>) -> Entries<V> {
+  proved require moves.all_distinct(move => move.spelling)
   proved require every one in moves {
     every other in moves {
       if one.new_form == other.new_form and not identical(one.value, other.value) {
@@ -69,7 +71,7 @@ fn regroup<V: Owned + Copy>(moves: [Move<V>], settled: Map<Text, V>) -> Entries<
   claim every move in moves {
     result.get(move.new_form) is some(entry)
       and entry.history.has(move.spelling)
-      and identical(entry.value, settled.get(move.new_form) else move.value)
+      and is_due(entry.value, settled.get(move.new_form), move.spelling, move.value)
   }
 
   claim every form, entry in result { comes_from(entry.history, form, moves) }
@@ -80,19 +82,23 @@ fn regroup<V: Owned + Copy>(moves: [Move<V>], settled: Map<Text, V>) -> Entries<
       regrouped.get(done.new_form) is some(entry) and entry.history.has(done.spelling)
     }
 
-    // An entry gets its value from the first move to arrive, and that's right for all the others.
-    invariant every other in moves {
+    // An entry gets its value from the first move to arrive, and that's right for all the others
+    // but one whose spelling is kept.
+    invariant every turn, other in moves {
       if regrouped.get(other.new_form) is some(entry) {
-        identical(entry.value, settled.get(other.new_form) else other.value)
+        is_due(entry.value, settled.get(other.new_form), other.spelling, other.value)
+          or (turn >= at and settled.get(other.new_form) is some(:kept(_)))
       }
     }
 
     invariant every form, entry in regrouped { comes_from(entry.history, form, moves[..at]) }
 
+    choice = settled.get(move.new_form)
     if edit regrouped.get(move.new_form) is some(entry) {
       entry.history.put(move.spelling, move.usage)
+      if choice is some(:kept(spelling)) and spelling == move.spelling { entry.value = move.value }
     } else {
-      value = settled.get(move.new_form) else move.value
+      value = if choice is some(:given(given)) { given } else { move.value }
       regrouped[move.new_form] = Entry { history: history.only(move.spelling, move.usage), value }
     }
   }
@@ -109,15 +115,29 @@ pub spec fn is_ready<V: Owned + Equal>(plan: Plan<V>, current: Plan<V>) -> Bool 
     and every form, _ in plan.merges { plan.settled.has(form) }
 }
 
-// Every spelling is still known. It has the value that the user chose if it was in a merge that
-// they settled, and otherwise the value that it had.
+// Every spelling is still known, and has the value that it's due.
 pub spec fn keeps_values<V: Owned>(before: Entries<V>, after: Entries<V>, plan: Plan<V>) -> Bool {
   every _, was in before {
     every spelling, _ in was.history {
       after.get(normalize(plan.steps, spelling)) is some(now)
         and now.history.has(spelling)
-        and identical(now.value, plan.settled.get(normalize(plan.steps, spelling)) else was.value)
+        and is_due(
+          now.value,
+          plan.settled.get(normalize(plan.steps, spelling)),
+          spelling,
+          was.value,
+        )
     }
+  }
+}
+
+// A spelling ends with its own value, unless the user gave its merge another or kept another
+// spelling. In that last case it shares an entry with the one that was kept, which decides.
+spec fn is_due<V: Owned>(value: V, choice: Choice<V>?, spelling: Str, own: V) -> Bool {
+  match choice {
+    some(:given(given)) => identical(value, given)
+    some(:kept(kept)) => kept != spelling or identical(value, own)
+    none => identical(value, own)
   }
 }
 

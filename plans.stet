@@ -19,15 +19,26 @@ pub type Merges<V: Owned> = Map<Text, List<Candidate<V>>>
 // The parts that each entry would split into, under the form that it has now.
 pub type Splits = Map<Text, List<Part>>
 
+// How the user has settled a merge.
+pub type Choice<V: Owned> =
+  // With whatever value this spelling has when the plan is applied. The candidate's copy won't do,
+  // since the map's value can be edited and still be == to it.
+  | kept(Text)
+  // With a value of their own.
+  | given(V)
+
 // Everything in a plan is listed oldest first. An entry can be in a split and in merges at once.
 pub type Plan<V: Owned> {
   pub readonly steps: List<Step>,
   pub readonly merges: Merges<V>,
   pub readonly splits: Splits,
-  // The value that the user has chosen for each merge so far.
-  pub readonly settled: Map<Text, V>,
+  // The user's choice for each merge so far.
+  pub readonly settled: Map<Text, Choice<V>>,
 }
-  claim every form, _ in @settled { @merges.has(form) }
+  claim every form, choice in @settled {
+    @merges.get(form) is some(candidates)
+      and if choice is :kept(spelling) { lists(candidates, spelling) }
+  }
 
 // The plan has no merge with this form or spelling.
 pub data NoSuchMerge { name: Text }
@@ -70,31 +81,34 @@ internal fn remake_plan<V: Owned + Copy + Equal>(entries: Entries<V>, earlier: P
 // earlier choice.
 pub fn Plan.settle(edit self, form: Str, take value: V) fails NoSuchMerge {
   claim succeeds == (old @merges).has(form)
-  claim if succeeds { @has_settled(form, old value, old self) } else { identical(self, old self) }
+  claim if succeeds {
+    @has_settled(form, :given(old value), old self)
+  } else {
+    identical(self, old self)
+  }
 
   if not @merges.has(form) { fail NoSuchMerge { name: form } }
-  @settled[form] = value
+  @settled[form] = :given(value)
 }
 
-// Settles the merge that lists this exact spelling, by keeping the value that the spelling has now.
-pub fn Plan.keep<V: Owned + Copy>(edit self, spelling: Str) fails NoSuchMerge {
+// Settles the merge that lists this exact spelling, by keeping the value that the spelling has when
+// the plan is applied.
+pub fn Plan.keep(edit self, spelling: Str) fails NoSuchMerge {
   spec merged = normalize(old @steps, spelling)
-  claim succeeds
-    == (@merges.get(merged) is some(shown)
-      and any candidate in shown { candidate.spellings.has(spelling) })
+  claim succeeds == (@merges.get(merged) is some(shown) and lists(shown, spelling))
   claim if succeeds {
-    @settled.get(merged) is some(value)
-      and offers(@merges[merged], spelling, value)
-      and @has_settled(merged, value, old self)
+    @has_settled(merged, :kept(spelling), old self)
   } else {
     identical(self, old self)
   }
 
   form = normalize(@steps, spelling)
   candidates = @merges.get(form) else fail NoSuchMerge { name: spelling }
-  kept = candidates.first_where(candidate => candidate.spellings.has(spelling))
-    else fail NoSuchMerge { name: spelling }
-  @settle(form, kept.value)
+  if not candidates.any(candidate => candidate.spellings.has(spelling)) {
+    fail NoSuchMerge { name: spelling }
+  }
+
+  @settled[form] = :kept(spelling)
 }
 
 // Calls decide with the candidates of each unsettled merge. It returns the merged entry's value, or
@@ -103,11 +117,11 @@ pub fn Plan.settle_with(edit self, decide: fn([Candidate<V>]) -> V?) {
   claim @shows_same_as(old self)
 
   // An earlier choice is never replaced.
-  claim every form, value in old @settled { identical(@settled.get(form), some(value)) }
+  claim every form, choice in old @settled { identical(@settled.get(form), some(choice)) }
 
   // Every other merge gets just what decide returns for it, so one that it skips stays unsettled.
   claim every form, candidates in @merges {
-    (old @settled).has(form) or identical(@settled.get(form), decide(candidates))
+    (old @settled).has(form) or is_given(@settled.get(form), decide(candidates))
   }
 
   merges = @merges.map((form, candidates) => (form[..], candidates[..]))
@@ -124,13 +138,13 @@ pub fn Plan.settle_with(edit self, decide: fn([Candidate<V>]) -> V?) {
   for turn, (form, candidates) in unsettled {
     invariant every other, shown in @merges {
       if forms[..turn].has(other) {
-        identical(@settled.get(other), decide(shown))
+        is_given(@settled.get(other), decide(shown))
       } else {
         identical(@settled.get(other), (old @settled).get(other))
       }
     }
 
-    if decide(candidates) is some(value) { @settled[form] = value }
+    if decide(candidates) is some(value) { @settled[form] = :given(value) }
   }
 }
 
@@ -279,9 +293,18 @@ spec fn Plan.shows_same_as(self, other: Plan<V>) -> Bool {
   @steps == other.steps and identical(@merges, other.merges) and identical(@splits, other.splits)
 }
 
-// This merge is now settled with this value, and the rest of the plan is as it was.
-spec fn Plan.has_settled(self, form: Str, value: V, before: Plan<V>) -> Bool {
-  @shows_same_as(before) and identical(@settled.get(form), some(value)) and every other: Text {
+// The choice is to give this value, or there's neither.
+pub spec fn is_given<V: Owned>(choice: Choice<V>?, answer: V?) -> Bool {
+  match choice {
+    some(:given(value)) => identical(answer, some(value))
+    some(:kept(_)) => false
+    none => answer is none
+  }
+}
+
+// This merge is now settled with this choice, and the rest of the plan is as it was.
+spec fn Plan.has_settled(self, form: Str, choice: Choice<V>, before: Plan<V>) -> Bool {
+  @shows_same_as(before) and identical(@settled.get(form), some(choice)) and every other: Text {
     other == form or identical(@settled.get(other), before.settled.get(other))
   }
 }
@@ -313,6 +336,17 @@ pub spec fn lists_joiners<V: Owned>(merges: Merges<V>, entries: Entries<V>, step
   every _, entry in entries {
     every spelling, _ in entry.history {
       if merges.get(normalize(steps, spelling)) is some(candidates) { lists(candidates, spelling) }
+    }
+  }
+}
+
+// The merges show only spellings that were recorded.
+pub spec fn lists_no_strangers<V: Owned>(merges: Merges<V>, entries: Entries<V>) -> Bool {
+  every _, candidates in merges {
+    every candidate in candidates {
+      every spelling in candidate.spellings {
+        any _, entry in entries { entry.history.has(spelling) }
+      }
     }
   }
 }

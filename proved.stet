@@ -16,7 +16,7 @@ pub fn settle_in_turn(edit plan: Plan<Int>, answers: Map<Int, Int>) -> List<List
   spec forms = (old plan).unsettled()
   claim result.size == forms.size
   claim every turn, form in forms {
-    result[turn] == plan.merges[form] and plan.settled.get(form) == answers.get(turn)
+    result[turn] == plan.merges[form] and plans.is_given(plan.settled.get(form), answers.get(turn))
   }
 
   var asked = List<List<Candidate<Int>>>()
@@ -24,7 +24,8 @@ pub fn settle_in_turn(edit plan: Plan<Int>, answers: Map<Int, Int>) -> List<List
     invariant asked.size <= forms.size
     invariant every turn, form in forms {
       if turn < asked.size {
-        asked[turn] == plan.merges[form] and plan.settled.get(form) == answers.get(turn)
+        asked[turn] == plan.merges[form]
+          and plans.is_given(plan.settled.get(form), answers.get(turn))
       } else {
         not plan.settled.has(form)
       }

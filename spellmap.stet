@@ -17,6 +17,7 @@ pub type Display = history.Display
 pub type Spelling = history.Spelling
 pub type Plan<V: Owned> = plans.Plan<V>
 pub type Candidate<V: Owned> = plans.Candidate<V>
+pub type Choice<V: Owned> = plans.Choice<V>
 pub type Part = plans.Part
 pub type NoSuchMerge = plans.NoSuchMerge
 pub type Refusal = applying.Refusal
@@ -238,6 +239,13 @@ pub fn SpellMap.apply<V: Owned + Copy + Equal>(edit self, plan: Plan<V>) fails R
   claim if fails { identical(self, old self) } else { @display == old @display }
   claim if succeeds { @steps == plan.steps }
   claim if succeeds { keeps_values(old @entries, @entries, plan) }
+
+  // A spelling that the user kept is one of the map's, so its merge has a value to end with.
+  claim if succeeds {
+    every _, choice in plan.settled {
+      if choice is :kept(spelling) { (old self).usage(spelling) is not none }
+    }
+  }
 
   // No value is discarded unless the user has settled its merge.
   claim every spelling: Text {

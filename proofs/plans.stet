@@ -99,9 +99,10 @@ pub proof fn equal_merges_list_joiners<V: Owned + Equal>(
   entries: Entries<V>,
 ) {
   require describes(current, entries), current.merges == merges
-  claim lists_joiners(merges, entries, current.steps)
+  claim lists_joiners(merges, entries, current.steps) and lists_no_strangers(merges, entries)
 
   prove lists_joiners(current.merges, entries, current.steps)
+  prove lists_no_strangers(current.merges, entries)
   prove every form, candidates in merges {
     current.merges.get(form) is some(now)
       and now.size == candidates.size

@@ -104,7 +104,7 @@ test "replanning keeps the choices for merges that haven't changed" {
   expect listing(map) == "a=1,b=9,C=6"
 }
 
-test "a value that's replaced by an equal one doesn't make a plan stale, and the choice stands" {
+test "a value that's replaced by an equal one doesn't make a plan stale, and is the one kept" {
   var map = SpellMap<F64>.new([])
   map.put("a", 0.0)
   map.put("A", 1.0)
@@ -112,7 +112,7 @@ test "a value that's replaced by an equal one doesn't make a plan stale, and the
   plan.keep("a")
   map.put("a", -0.0)
   map.apply(plan)
-  expect map.get("a")?.bits() == 0
+  expect map.get("a")?.bits() == 1 << 63
 }
 
 type Person { id: Int, note: Text }
@@ -121,7 +121,7 @@ Person is Equal {
   fn equals(self, other: Person) -> Bool { @id == other.id }
 }
 
-test "an edit that == can't see is only lost if its entry is in a merge" {
+test "an edit that == can't see survives, whether its spelling is kept or in no merge" {
   var map = SpellMap<Person>.new([])
   for id, name in ["ann", "Ann", "Bob"] { map.put(name, Person { id, note: "planned" }) }
   var plan = map.plan([:fold_case])
@@ -131,7 +131,7 @@ test "an edit that == can't see is only lost if its entry is in a merge" {
   }
 
   map.apply(plan)
-  expect map.items().map(item => item.value.note) == ["planned", "edited"]
+  expect map.items().map(item => item.value.note) == ["edited", "edited"]
 }
 
 test "a NaN only stops a plan if it's in a merge" {

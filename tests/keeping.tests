@@ -28,6 +28,16 @@ test "keeping a spelling keeps the value that it has when the plan is applied" {
   expect contents(map) == [(1, "new")]
 }
 
+test "the spelling that's kept needn't be the oldest of its entry, or of its merge" {
+  var map = SpellMap<Customer>.new([:trim])
+  for spelling in ["ACME", "acme", " acme", "Acme"] { map.put(spelling, Customer(1, spelling)) }
+  var plan = map.plan([:trim, :fold_case])
+  plan.keep(" acme")
+  if edit map.get("acme") is some(customer) { customer.email = "new" }
+  map.apply(plan)
+  expect contents(map) == [(1, "new")]
+}
+
 test "a value of my own stands over an edit that == can't see" {
   var map = two_acmes()
   var plan = map.plan([:fold_case])

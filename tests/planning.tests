@@ -57,7 +57,9 @@ test "a merge is settled by keeping a value or giving a new one, and the last ch
   expect plan.unsettled() == ["go"]
   plan.keep("Go")
   plan.settle("go", 99)
-  expect plan.unsettled() == [] and plan.settled["go"] == 99 and plan.settled["zig"] == 4
+  expect plan.unsettled() == []
+    and plan.settled["go"] == :given(99)
+    and plan.settled["zig"] == :kept("ZIG")
 }
 
 test "only a merge that's in the plan can be settled" {
@@ -79,7 +81,8 @@ test "settle_with leaves alone what's settled, and what it declines" {
     none
   })
 
-  expect plan.settled["a"] == 1 and plan.settled["b"] == 7 and plan.unsettled() == ["cc"]
+  expect plan.settled["a"] == :kept("a") and plan.settled["b"] == :given(7)
+  expect plan.unsettled() == ["cc"]
 }
 
 test "settle_with asks once about each unsettled merge, oldest first" {
@@ -92,7 +95,7 @@ test "settle_with asks once about each unsettled merge, oldest first" {
   })
 
   expect asked == ["c", "b"]
-  expect plan.settled == Map.of_pairs([("a", 2), ("b", 9)])
+  expect plan.settled.into_list() == [("a", :kept("a")), ("b", :given(9))]
 }
 
 expect "{NoSuchMerge { name: "zig" }}" == `the plan has no merge for "zig"`
