@@ -52,7 +52,7 @@ Each runs once, in the order given, so put `:trim` after any step that can leave
 ## Changing the normalization
 `map.plan(steps)` returns a plan, and changes nothing.
 - `plan.merges` maps a new form to the candidates that would collide there, each with its `spellings` and `value`.
-- `plan.splits` maps a current form to the parts that it would split into, each with its `form` and `spellings`. **Every part gets a copy of the value,** so a tally is then counted in each.
+- `plan.splits` maps a current form to its entry's `value` and the `parts` that it would split into. Each part has its `form`, its `spellings` and the `total` of their counts. **Every part gets a copy of the value,** so a tally is then counted in each.
 
 You have to settle every merge, and `plan.unsettled()` lists the forms that are left. `plan.settled` shows each choice, as `:kept(spelling)` or `:given(value)`.
 - `plan.keep(spelling)` keeps the value that this spelling has when the plan is applied.

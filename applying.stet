@@ -4,7 +4,7 @@ import ./entries { Entries, Entry, are_filed_by, share_no_spelling }
 import ./history { History }
 import ./moves { Move, list_moves }
 import ./normalization { Step, normalize }
-import ./plans { Choice, Plan, lists_joiners, lists_no_strangers, make_plan }
+import ./plans { Choice, Plan, lists_joiners, lists_no_strangers, make_plan, split_alike }
 
 pub type Refusal =
   // The map has changed, so that the plan no longer shows what would happen.
@@ -47,7 +47,7 @@ internal fn carry_out<V: Owned + Copy + Equal>(plan: Plan<V>, entries: Entries<V
     }
   }
 
-  if current.merges != plan.merges or current.splits != plan.splits { fail :stale }
+  if current.merges != plan.merges or not split_alike(current.splits, plan.splits) { fail :stale }
   proof plans.equal_merges_list_joiners(plan.merges, current, entries)
 
   unsettled = plan.unsettled()
@@ -111,7 +111,7 @@ fn regroup<V: Owned + Copy>(moves: [Move<V>], settled: Map<Text, Choice<V>>) -> 
 // The plan shows what a new one would, and all its merges are settled.
 pub spec fn is_ready<V: Owned + Equal>(plan: Plan<V>, current: Plan<V>) -> Bool {
   current.merges == plan.merges
-    and current.splits == plan.splits
+    and plans.are_split_alike(current.splits, plan.splits)
     and every form, _ in plan.merges { plan.settled.has(form) }
 }
 

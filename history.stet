@@ -45,9 +45,11 @@ pub fn record(edit history: History, spelling: Str, use_number: Int) {
   usage.latest_use = use_number
 }
 
-// Counts a use. A map that has numbered 2^63 - 1 of them is full, and stops as a full List does. At
-// a billion uses a second, that takes 292 years.
-pub fn one_more(uses: Int) -> Int { uses.checked_add(1) else out_of_memory() }
+pub fn one_more(uses: Int) -> Int { add_uses(uses, 1) }
+
+// Adds counts of uses. A map that has numbered 2^63 - 1 of them is full, and stops as a full List
+// does. At a billion uses a second, that takes 292 years.
+pub fn add_uses(uses: Int, more: Int) -> Int { uses.checked_add(more) else out_of_memory() }
 
 pub fn displayed(history: History, display: Display) -> Str {
   claim is_key_for(result, history, display)

@@ -10,14 +10,18 @@ import ./normalization { Step, normalize }
 // One of the entries in a merge, with those of its spellings that would join the merged entry.
 pub data Candidate<V: Owned> { spellings: List<Text>, value: V }
 
-// Those of an entry's spellings that would stay together in a split, and their new form.
-pub data Part { form: Text, spellings: List<Text> }
+// Those of an entry's spellings that would stay together in a split, with their new form and the
+// total of their counts.
+pub data Part { form: Text, spellings: List<Text>, total: Int }
+
+// An entry's value, and the parts that the entry would split into.
+pub data Split<V: Owned> { value: V, parts: List<Part> }
 
 // The entries that would collide, under the new form that they'd share.
 pub type Merges<V: Owned> = Map<Text, List<Candidate<V>>>
 
-// The parts that each entry would split into, under the form that it has now.
-pub type Splits = Map<Text, List<Part>>
+// The entries that would split, each under the form that it has now.
+pub type Splits<V: Owned> = Map<Text, Split<V>>
 
 // How the user has settled a merge.
 pub type Choice<V: Owned> =
@@ -31,7 +35,7 @@ pub type Choice<V: Owned> =
 pub type Plan<V: Owned> {
   pub readonly steps: List<Step>,
   pub readonly merges: Merges<V>,
-  pub readonly splits: Splits,
+  pub readonly splits: Splits<V>,
   // The user's choice for each merge so far.
   pub readonly settled: Map<Text, Choice<V>>,
 }
@@ -222,24 +226,25 @@ fn list_candidates<V: Owned + Copy>(arriving: [Move<V>]) -> List<Candidate<V>> {
   listed
 }
 
-fn find_splits<V: Owned>(moves: [Move<V>]) -> Splits {
+fn find_splits<V: Owned + Copy>(moves: [Move<V>]) -> Splits<V> {
+  proved require agree_on_values(moves)
   proved require moves.all_distinct(move => move.spelling)
   claim every form: Text { result.has(form) == part_at(moves, form) }
-  claim every form, parts in result { leave_as(parts, moves, form) }
+  claim every form, split in result { is_split_of(split, moves, form) }
 
-  var splits: Splits = Map()
+  var splits: Splits<V> = Map()
   groups = by_old_form(moves)
   for form, leaving in groups {
     invariant every done: Text {
       splits.has(done) == (groups.has(done) and not _rest.has(done) and part_at(moves, done))
     }
 
-    invariant every done, parts in splits { leave_as(parts, moves, done) }
+    invariant every done, split in splits { is_split_of(split, moves, done) }
 
     if leaving.any(move => move.new_form != leaving[0].new_form) {
       parts = list_parts(leaving)
       proof parts_leave_as(parts, leaving, moves, form)
-      splits[form] = parts
+      splits[form] = Split { value: leaving[0].value, parts }
     }
   }
 
@@ -251,8 +256,31 @@ fn list_parts<V: Owned>(leaving: [Move<V>]) -> List<Part> {
   proved require every move in leaving { move.old_form == leaving[0].old_form }
   claim leave_as(result, leaving, leaving[0].old_form)
 
-  by_new_form(leaving)
-    .map((form, moves) => { Part { form, spellings: moves.map(move => move.spelling) } })
+  by_new_form(leaving).map((form, moves) => {
+    Part { form, spellings: moves.map(move => move.spelling), total: total_count(moves) }
+  })
+}
+
+fn total_count<V: Owned>(moves: [Move<V>]) -> Int {
+  claim result == moves.sum(move => move.usage.count)
+
+  var total = 0
+  for move in moves { total = history.add_uses(total, move.usage.count) }
+  total
+}
+
+// Whether the splits are at the same forms, and send the same spellings to the same new ones. Their
+// values and totals may differ.
+internal fn split_alike<V: Owned>(splits: Splits<V>, others: Splits<V>) -> Bool {
+  claim result == are_split_alike(splits, others)
+
+  splits.size == others.size and splits.all((form, split) => {
+    others.get(form) is some(other) and groupings(split.parts) == groupings(other.parts)
+  })
+}
+
+fn groupings(parts: [Part]) -> List<(Str, [Text])> {
+  parts.map(part => (part.form[..], part.spellings[..]))
 }
 
 // The claims above are written in terms of these definitions.
@@ -388,17 +416,28 @@ spec fn are_disjoint<V: Owned>(candidates: [Candidate<V>]) -> Bool {
 }
 
 // Each split has one part for each new form of its entry's spellings, and no other.
-spec fn shows_parts<V: Owned>(splits: Splits, entries: Entries<V>, steps: [Step]) -> Bool {
+spec fn shows_parts<V: Owned>(splits: Splits<V>, entries: Entries<V>, steps: [Step]) -> Bool {
   opaque
 
-  every form, parts in splits {
+  every form, split in splits {
     entries.get(form) is some(entry)
-      and parts.all_distinct(part => part.form)
-      and (every part in parts {
+      and split.parts.all_distinct(part => part.form)
+      and (every part in split.parts {
         are_bound_for(part.spellings, entry.history, steps, part.form)
       })
       and every spelling, _ in entry.history {
-        any part in parts { part.spellings.has(spelling) }
+        any part in split.parts { part.spellings.has(spelling) }
+      }
+  }
+}
+
+// The splits differ at most in their values and totals.
+pub spec fn are_split_alike<V: Owned>(splits: Splits<V>, others: Splits<V>) -> Bool {
+  (every form, _ in others { splits.has(form) }) and every form, split in splits {
+    others.get(form) is some(other)
+      and split.parts.size == other.parts.size
+      and every at, part in split.parts {
+        part.form == other.parts[at].form and part.spellings == other.parts[at].spellings
       }
   }
 }
@@ -484,6 +523,13 @@ spec fn arrive_as<V: Owned>(candidates: [Candidate<V>], moves: [Move<V>], form: 
       identical(candidate.value, move.value)
         and move_together(candidate.spellings, moves, move.old_form, form)
     }
+  }
+}
+
+// The split has the value of the moves that leave this form, and the parts that they leave as.
+spec fn is_split_of<V: Owned>(split: Split<V>, moves: [Move<V>], form: Str) -> Bool {
+  leave_as(split.parts, moves, form) and every move in moves {
+    if move.old_form == form { identical(split.value, move.value) }
   }
 }
 

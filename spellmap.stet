@@ -18,6 +18,7 @@ pub type Spelling = history.Spelling
 pub type Plan<V: Owned> = plans.Plan<V>
 pub type Candidate<V: Owned> = plans.Candidate<V>
 pub type Choice<V: Owned> = plans.Choice<V>
+pub type Split<V: Owned> = plans.Split<V>
 pub type Part = plans.Part
 pub type NoSuchMerge = plans.NoSuchMerge
 pub type Refusal = applying.Refusal

@@ -32,7 +32,8 @@ fn print_plan(plan: Plan<Int>) {
     Console.print("merge: {shown.join(" + ")}")
   }
 
-  for _, parts in plan.splits {
-    Console.print("split: {parts.map(part => part.spellings.join("/")).join(" | ")}")
+  for _, split in plan.splits {
+    shown = split.parts.map(part => "{part.spellings.join("/")} ({part.total})")
+    Console.print("split of {split.value}: {shown.join(" | ")}")
   }
 }

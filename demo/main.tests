@@ -10,6 +10,6 @@ test "the demo merges its tallies only once they're settled" {
     "merge: Café (1) + cafe (1)",
     "refused: the plan has 2 unsettled merges",
     "tags: Sci-Fi (4), Café (2), Poetry (2)",
-    "split: Café | cafe",
+    "split of 2: Café (1) | cafe (1)",
   ]
 }

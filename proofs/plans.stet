@@ -14,13 +14,13 @@ proof fn parts_leave_as<V: Owned>(parts: [Part], leaving: [Move<V>], moves: [Mov
 }
 
 proof fn splits_show_parts<V: Owned>(
-  splits: Splits,
+  splits: Splits<V>,
   moves: [Move<V>],
   entries: Entries<V>,
   steps: [Step],
 ) {
   require are_moves_of(moves, entries, steps)
-  require every form, parts in splits { entries.has(form) and leave_as(parts, moves, form) }
+  require every form, split in splits { entries.has(form) and is_split_of(split, moves, form) }
   claim shows_parts(splits, entries, steps)
 }
 

@@ -40,6 +40,28 @@ test "each part of a split gets its own copy of the value" {
   expect map.get("US") == [0, 1] and map.get("us") == [0, 1, 2] and not map.has("Us")
 }
 
+test "a split's value and totals may change before the plan is applied" {
+  var map = SpellMap<F64>.new([:fold_case])
+  for spelling in ["US", "us"] { map.put(spelling, each(1.0, 0.0 / 0.0)) }
+  plan = map.plan([])
+  latest = each(2.0, 0.0 / 0.0)
+  map.put("us", latest)
+  map.apply(plan)
+  expect map.items().map(item => item.value.bits()) == [latest.bits(), latest.bits()]
+}
+
+test "a plan is refused once a split's parts have changed" {
+  var map = numbered([:trim, :fold_case], ["US", "us"])
+  plan = map.plan([:trim])
+  if each("Us", " us", none) is some(spelling) {
+    map.record_use(spelling)
+  } else {
+    map.remove("us")
+  }
+
+  expect map.apply(plan) fails :stale
+}
+
 test "settling the merge of one part leaves the rest of its entry alone" {
   var map = numbered([:fold_case], ["us", "US", "U.S."])
   var plan = map.plan([:remove_punctuation])

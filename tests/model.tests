@@ -133,7 +133,12 @@ fn switch(edit map: SpellMap<u8>, edit model: Model, next: Rule) {
     parts = model.spellings(spelling).group_by(used => next.form(used)).into_list()
     if parts.size > 1 {
       splits.add(old_form)
-      expect plan.splits[old_form].map(part => (part.form, part.spellings)) == parts
+      split = plan.splits[old_form]
+      expect split.value == model.values[spelling]
+      expect split.parts.map(part => (part.form, part.spellings)) == parts
+      for part in split.parts {
+        expect part.total == model.log.count(used => part.spellings.has(used))
+      }
     }
   }
 

@@ -14,17 +14,20 @@ test "a plan shows the entries that would merge, and changes nothing" {
 test "a plan shows the entries that would split" {
   plan = numbered([:trim, :fold_case], ["US", "us", "US ", "Them"]).plan([:trim])
   expect plan.splits.keys() == ["us"] and plan.merges.is_empty()
-  expect plan.splits["us"]
-    == [Part { form: "US", spellings: ["US", "US "] }, Part { form: "us", spellings: ["us"] }]
+  expect plan.splits["us"].value == 3
+  expect plan.splits["us"].parts == [
+    Part { form: "US", spellings: ["US", "US "], total: 2 },
+    Part { form: "us", spellings: ["us"], total: 1 },
+  ]
 }
 
 test "a split lists each spelling once, however often it was used, and none of another entry's" {
   plan = numbered([:fold_case], ["us", "US", "us", "U.S.", "Us", "US"]).plan([:remove_punctuation])
   expect plan.splits.keys() == ["us"]
-  expect plan.splits["us"] == [
-    Part { form: "us", spellings: ["us"] },
-    Part { form: "US", spellings: ["US"] },
-    Part { form: "Us", spellings: ["Us"] },
+  expect plan.splits["us"].parts == [
+    Part { form: "us", spellings: ["us"], total: 2 },
+    Part { form: "US", spellings: ["US"], total: 2 },
+    Part { form: "Us", spellings: ["Us"], total: 1 },
   ]
 }
 
