@@ -52,19 +52,25 @@ Each runs once, in the order given, so put `:trim` after any step that can leave
 ## Changing the normalization
 `map.plan(steps)` returns a plan, and changes nothing.
 - `plan.merges` maps a new form to the candidates that would collide there, each with its `spellings` and `value`.
-- `plan.splits` maps a current form to its entry's `value` and the `parts` that it would split into. Each part has its `form`, its `spellings` and the `total` of their counts. **Every part gets a copy of the value,** so a tally is then counted in each.
+- `plan.splits` maps a current form to its entry's `value` and the `parts` that it would split into. Each part has its `form`, its `spellings` and the `total` of their counts.
 
 You have to settle every merge, and `plan.unsettled()` lists the forms that are left. `plan.settled` shows each choice, as `:kept(spelling)` or `:given(value)`.
 - `plan.keep(spelling)` keeps the value that this spelling has when the plan is applied.
 - `plan.settle(form, value)` gives the merged entry any value.
 - `plan.settle_with(decide)` asks your function about each unsettled merge. It returns a value, or none to skip it.
 
+You may also divide a split. **If you don't, every part gets a copy of the value** that the entry has when you apply the plan, so a tally is then counted in each.
+- `plan.divide(form, values)` gives one value to each part, in the plan's order, and replaces any earlier division. It fails with `NoSuchSplit` or `WrongValueCount`, and then changes nothing.
+- `plan.divided` maps the form of each divided split to its values, each under its part's form.
+
+If a part joins a merge, its candidate shows the value that you gave it, and `keep` keeps that. So dividing a split unsettles the merges that its parts join, and it saves work to divide first.
+
 `map.apply(plan)` approves the plan. It needs values that can be copied and compared with `==`. It may fail with a `Refusal`:
 - `:unsettled(forms)` lists the merges that you haven't settled.
-- `:stale` means that the map has changed in a way that alters the merges or splits. Other changes are fine. `map.replan(plan)` returns a new plan, with your choices for the merges that haven't changed.
-- `:incomparable(form)` means that a value in that merge doesn't equal itself, as a NaN doesn't. Replace it in the map first.
+- `:stale` means that the map has changed in a way that alters the merges or splits. A split's value and totals only count once you've divided it, and other changes are fine. `map.replan(plan)` returns a new plan, with your divisions and choices for the splits and merges that haven't changed.
+- `:incomparable(form)` means that a value in that merge, or the value of that divided split, doesn't equal itself, as a NaN doesn't. Replace it in the map first, or divide again if you gave it to a part.
 
-**A value that you give stands even over a later edit that `==` can't see,** such as a new order in a Set, or a change to a field that your own `equals` ignores. That edit doesn't make the plan stale, so `apply` overwrites it. This goes for `settle_with` too, even if your function returns a candidate's value. Use `keep` to have the value as it is when you apply the plan.
+**A value that you give stands even over a later edit that `==` can't see,** such as a new order in a Set, or a change to a field that your own `equals` ignores. That edit doesn't make the plan stale, so `apply` overwrites it. This goes for a division, and for `settle_with` even if your function returns a candidate's value. Use `keep` to have the value as it is when you apply the plan.
 
 ## What's proved
 **Storing and looking up**

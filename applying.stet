@@ -4,15 +4,15 @@ import ./entries { Entries, Entry, are_filed_by, share_no_spelling }
 import ./history { History }
 import ./moves { Move, list_moves }
 import ./normalization { Step, normalize }
-import ./plans { Choice, Plan, lists_joiners, lists_no_strangers, make_plan, split_alike }
+import ./plans { Choice, Divisions, Plan, refresh_plan, share_of, split_alike }
 
 pub type Refusal =
   // The map has changed, so that the plan no longer shows what would happen.
   | stale
   // The merges with these forms haven't been settled.
   | unsettled(List<Text>)
-  // A value in the merge with this form doesn't equal itself, as a NaN doesn't. So there's no
-  // telling whether it's still the value that the user saw.
+  // A value in the merge or the divided split with this form doesn't equal itself, as a NaN
+  // doesn't. So there's no telling whether it's still the value that the user saw.
   | incomparable(Text)
 
 Refusal is Shown {
@@ -21,7 +21,7 @@ Refusal is Shown {
       :stale => "the plan no longer matches the map"
       :unsettled(forms) =>
         "the plan has {forms.size.with_noun("unsettled merge", "unsettled merges")}"
-      :incomparable(form) => "a value in the merge for \"{form}\" doesn't equal itself"
+      :incomparable(form) => "a value in the merge or split for \"{form}\" doesn't equal itself"
     }
   }
 }
@@ -30,16 +30,20 @@ Refusal is Shown {
 internal fn carry_out<V: Owned + Copy + Equal>(plan: Plan<V>, entries: Entries<V>) -> Entries<V>
     fails Refusal {
   proved require share_no_spelling(entries)
-  claim if make_plan(entries, plan.steps) returns current { succeeds == is_ready(plan, current) }
+  claim if refresh_plan(entries, plan) returns current { succeeds == is_ready(plan, current) }
   claim if succeeds { are_filed_by(result, plan.steps) }
   claim if succeeds { keeps_values(entries, result, plan) }
   claim if succeeds { invents_nothing(entries, result) }
-  claim if succeeds { lists_joiners(plan.merges, entries, plan.steps) }
-  claim if succeeds { lists_no_strangers(plan.merges, entries) }
+  claim if succeeds { plans.lists_joiners(plan.merges, entries, plan.steps) }
+  claim if succeeds { plans.lists_no_strangers(plan.merges, entries) }
 
   // The plan is compared with the entries themselves. A revision number would miss an edit made
   // through get, or a plan that came from a copy of the map.
-  current = make_plan(entries, plan.steps)
+  current = refresh_plan(entries, plan)
+  for form, split in current.splits {
+    if plan.divided.has(form) and split.value != split.value { fail :incomparable(form) }
+  }
+
   for form, candidates in current.merges {
     if candidates != candidates {
       proof plans.incomparable_merge_differs(current.merges, plan.merges, form)
@@ -47,7 +51,12 @@ internal fn carry_out<V: Owned + Copy + Equal>(plan: Plan<V>, entries: Entries<V
     }
   }
 
-  if current.merges != plan.merges or not split_alike(current.splits, plan.splits) { fail :stale }
+  if current.merges != plan.merges
+      or not split_alike(current.splits, plan.splits)
+      or plan.divided.any((form, _) => not current.divided.has(form)) {
+    fail :stale
+  }
+
   proof plans.equal_merges_list_joiners(plan.merges, current, entries)
 
   unsettled = plan.unsettled()
@@ -55,10 +64,14 @@ internal fn carry_out<V: Owned + Copy + Equal>(plan: Plan<V>, entries: Entries<V
 
   moves = list_moves(entries, plan.steps)
   proof plans.only_merges_meet(current, moves, entries)
-  regroup(moves, plan.settled)
+  regroup(moves, plan.settled, plan.divided)
 }
 
-fn regroup<V: Owned + Copy>(moves: [Move<V>], settled: Map<Text, Choice<V>>) -> Entries<V> {
+fn regroup<V: Owned + Copy>(
+  moves: [Move<V>],
+  settled: Map<Text, Choice<V>>,
+  divided: Divisions<V>,
+) -> Entries<V> {
   proved require moves.all_distinct(move => move.spelling)
   proved require every one in moves {
     every other in moves {
@@ -94,11 +107,12 @@ fn regroup<V: Owned + Copy>(moves: [Move<V>], settled: Map<Text, Choice<V>>) -> 
     invariant every form, entry in regrouped { comes_from(entry.history, form, moves[..at]) }
 
     choice = settled.get(move.new_form)
+    own = share_of(divided, move.old_form, move.new_form) else move.value
     if edit regrouped.get(move.new_form) is some(entry) {
       entry.history.put(move.spelling, move.usage)
-      if choice is some(:kept(spelling)) and spelling == move.spelling { entry.value = move.value }
+      if choice is some(:kept(spelling)) and spelling == move.spelling { entry.value = own }
     } else {
-      value = if choice is some(:given(given)) { given } else { move.value }
+      value = if choice is some(:given(given)) { given } else { own }
       regrouped[move.new_form] = Entry { history: history.only(move.spelling, move.usage), value }
     }
   }

@@ -1,6 +1,6 @@
 // The merges and splits that a new normalization would cause.
 
-part proofs/plans
+part dividing, proofs/plans
 
 import ./entries { Entries, share_no_spelling }
 import ./history { History }
@@ -23,6 +23,9 @@ pub type Merges<V: Owned> = Map<Text, List<Candidate<V>>>
 // The entries that would split, each under the form that it has now.
 pub type Splits<V: Owned> = Map<Text, Split<V>>
 
+// The splits that the user has divided, each with a value under the form of each of its parts.
+pub type Divisions<V: Owned> = Map<Text, Map<Text, V>>
+
 // How the user has settled a merge.
 pub type Choice<V: Owned> =
   // With whatever value this spelling has when the plan is applied. The candidate's copy won't do,
@@ -38,6 +41,7 @@ pub type Plan<V: Owned> {
   pub readonly splits: Splits<V>,
   // The user's choice for each merge so far.
   pub readonly settled: Map<Text, Choice<V>>,
+  pub readonly divided: Divisions<V>,
 }
   claim every form, choice in @settled {
     @merges.get(form) is some(candidates)
@@ -67,16 +71,29 @@ internal fn make_plan<V: Owned + Copy>(entries: Entries<V>, steps: [Step]) -> Pl
   prove every form: Text { part_at(moves, form) == would_split(entries, steps, form) }
   splits = find_splits(moves)
   proof splits_show_parts(splits, moves, entries, steps)
-  Plan { steps, merges, splits, settled: Map() }
+  Plan { steps, merges, splits, settled: Map(), divided: Map() }
 }
 
-// Makes a new plan for the same steps, with the choices for those merges that haven't changed.
+// Makes a new plan for the same steps, with the divisions of those splits that haven't changed.
+internal fn refresh_plan<V: Owned + Copy + Equal>(
+  entries: Entries<V>,
+  earlier: Plan<V>,
+) -> Plan<V> {
+  proved require share_no_spelling(entries)
+
+  var plan = make_plan(entries, earlier.steps)
+  unchanged = earlier.divided.filter((form, _) => plan.splits.get(form) == earlier.splits.get(form))
+  plan.add_divisions(unchanged)
+  plan
+}
+
+// Refreshes a plan, and then keeps the choices for those merges that haven't changed.
 internal fn remake_plan<V: Owned + Copy + Equal>(entries: Entries<V>, earlier: Plan<V>) -> Plan<V> {
   proved require share_no_spelling(entries)
   claim result.steps == earlier.steps and describes(result, entries)
   claim keeps_choices(earlier, result)
 
-  plan = make_plan(entries, earlier.steps)
+  plan = refresh_plan(entries, earlier)
   settled = earlier.settled.filter((form, _) => plan.merges.get(form) == earlier.merges.get(form))
   Plan { ..plan, settled }
 }

@@ -10,7 +10,7 @@ import ./applying { carry_out, is_ready, keeps_values }
 import ./entries { Entries, Entry, are_filed_by, were_used_before }
 import ./history { Usage }
 import ./normalization
-import ./plans { describes, keeps_choices, make_plan, remake_plan }
+import ./plans { describes, keeps_choices, make_plan, refresh_plan, remake_plan }
 
 pub type Step = normalization.Step
 pub type Display = history.Display
@@ -21,6 +21,8 @@ pub type Choice<V: Owned> = plans.Choice<V>
 pub type Split<V: Owned> = plans.Split<V>
 pub type Part = plans.Part
 pub type NoSuchMerge = plans.NoSuchMerge
+pub type NoSuchSplit = plans.NoSuchSplit
+pub type WrongValueCount = plans.WrongValueCount
 pub type Refusal = applying.Refusal
 
 // Returns the normalized form of a spelling, by running each step once, in order.
@@ -223,7 +225,8 @@ pub fn SpellMap.plan<V: Owned + Copy>(self, steps: [Step]) -> Plan<V> {
   make_plan(@entries, steps)
 }
 
-// Brings a stale plan up to date. Only the merges that are new or have changed need settling again.
+// Brings a stale plan up to date. It keeps the divisions and choices of the splits and merges that
+// haven't changed.
 pub fn SpellMap.replan<V: Owned + Copy + Equal>(self, earlier: Plan<V>) -> Plan<V> {
   claim result.steps == earlier.steps and describes(result, @entries)
   claim keeps_choices(earlier, result)
@@ -231,11 +234,10 @@ pub fn SpellMap.replan<V: Owned + Copy + Equal>(self, earlier: Plan<V>) -> Plan<
   remake_plan(@entries, earlier)
 }
 
-// Approves a plan, and switches to its steps. Each part of a split gets a copy of the value.
+// Approves a plan, and switches to its steps. Each part of an undivided split gets a copy of the
+// value.
 pub fn SpellMap.apply<V: Owned + Copy + Equal>(edit self, plan: Plan<V>) fails Refusal {
-  claim if make_plan(old @entries, plan.steps) returns current {
-    succeeds == is_ready(plan, current)
-  }
+  claim if refresh_plan(old @entries, plan) returns current { succeeds == is_ready(plan, current) }
 
   claim if fails { identical(self, old self) } else { @display == old @display }
   claim if succeeds { @steps == plan.steps }

@@ -168,4 +168,4 @@ test "a NaN only stops a plan if it's in a merge" {
 
 expect "{Refusal.unsettled(["go", "zig"])}" == "the plan has 2 unsettled merges"
 expect "{Refusal.stale}" == "the plan no longer matches the map"
-expect "{Refusal.incomparable("a")}" == `a value in the merge for "a" doesn't equal itself`
+expect "{Refusal.incomparable("a")}" == `a value in the merge or split for "a" doesn't equal itself`

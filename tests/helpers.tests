@@ -22,3 +22,8 @@ pub fn Customer.fields(self) -> (Int, Text) { (@id, @email) }
 pub Customer is Equal {
   fn equals(self, other: Customer) -> Bool { @id == other.id }
 }
+
+// Adds 1 to the spelling's value, this many times.
+pub fn tally(edit map: SpellMap<Int>, spelling: Str, times: Int = 1) {
+  for _ in 0..times { map.get_or_insert(spelling, 0) += 1 }
+}
