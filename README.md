@@ -61,8 +61,25 @@ You have to settle every merge, and `plan.unsettled()` lists the forms that are 
 
 You may also divide a split. **If you don't, every part gets a copy of the value** that the entry has when you apply the plan, so a tally is then counted in each.
 - `plan.divide(form, values)` gives one value to each part, in the plan's order, and replaces any earlier division. It fails with `NoSuchSplit` or `WrongValueCount`, and then changes nothing.
+- `plan.divide_with(decide)` asks your function about each undivided split, with its value and its parts. It returns their values, or none to skip it. If any answer has the wrong number, the call fails and changes nothing.
 - `plan.divided` maps the form of each divided split to its values, each under its part's form.
 
+This divides a tally:
+```stet
+import local/spellmap { SpellMap }
+
+fn main() {
+  var words = SpellMap<Int>.new([:fold_case])
+  for typed in ["polish", "Polish", "polish"] { words.get_or_insert(typed, 0) += 1 }
+
+  // Each tally recorded one use, so a part's total is its share. Undivided, both would have 3.
+  var plan = words.plan([])
+  plan.divide_with((_, parts) => parts.map(part => part.total))
+  words.apply(plan)
+
+  for word in words.items() { Console.print("{word.key}: {word.value}") }  // polish: 2, Polish: 1
+}
+```
 If a part joins a merge, its candidate shows the value that you gave it, and `keep` keeps that. So dividing a split unsettles the merges that its parts join, and it saves work to divide first.
 
 `map.apply(plan)` approves the plan. It needs values that can be copied and compared with `==`. It may fail with a `Refusal`:

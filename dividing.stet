@@ -28,6 +28,20 @@ pub fn Plan.divide<V: Owned + Copy>(edit self, form: Str, take values: List<V>)
   @add_divisions(divisions)
 }
 
+// Calls decide with the value and the parts of each undivided split. It returns the parts' values,
+// or none to leave that split undivided. The plan only changes once every answer is in.
+pub fn Plan.divide_with<V: Owned + Copy>(edit self, decide: fn(V, [Part]) -> List<V>?)
+    fails WrongValueCount {
+  var divisions: Divisions<V> = Map()
+  for form, split in @splits {
+    if not @divided.has(form) and decide(split.value, split.parts) is some(values) {
+      divisions[form] = share_out(form, split.parts, values)
+    }
+  }
+
+  @add_divisions(divisions)
+}
+
 // Pairs each part's form with its value.
 fn share_out<V: Owned>(form: Str, parts: [Part], take values: List<V>) -> Map<Text, V>
     fails WrongValueCount {

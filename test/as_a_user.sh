@@ -27,8 +27,16 @@ quietly new "$work/user" tool empty
 cd "$work/user"
 quietly add "$package" local/spellmap
 
-# The README's example.
-sed -n '/^```stet$/,/^```$/p' "$package/README.md" | grep -v '^```' > src/main.stet
+# Prints the README's example that has this number.
+example() {
+  awk -v wanted="$1" '/^```/ { inside = /stet/ && ++seen == wanted; next } inside' "$package/README.md"
+}
+
+example 2 > src/main.stet
+expect_output "polish: 2
+Polish: 1"
+
+example 1 > src/main.stet
 expect_output "Sci-Fi: 4"
 
 # The README's line for a program that bans opt-outs. The ban stays for the rest of this script.
@@ -59,11 +67,25 @@ fn keeps_the_second<V: Owned + Copy + Equal>(first: V, second: V) -> Bool {
   map.key("A") == "a" and map.items().count(item => item.value == second) == 1
 }
 
+fn divides<V: Owned + Copy + Equal>(first: V, second: V) -> Bool {
+  var map = SpellMap<V>.new([:fold_case])
+  for spelling in ["a", "A", "b", "B"] { map.put(spelling, first) }
+  var plan = map.plan([])
+  plan.divide("a", [first, second])
+  plan.divide_with((value, _) => [second, value])
+  map.apply(map.replan(plan))
+  map.items().map(item => item.value == second) == [false, true, true, false]
+}
+
+fn works<V: Owned + Copy + Equal>(first: V, second: V) -> Bool {
+  keeps_the_second(first, second) and divides(first, second)
+}
+
 fn main() {
   kept = [
-    keeps_the_second(1.5, 2.5),
-    keeps_the_second<Text>("one", "two"),
-    keeps_the_second(Set.of([1]), Set.of([2])),
+    works(1.5, 2.5),
+    works<Text>("one", "two"),
+    works(Set.of([1]), Set.of([2])),
   ]
   Console.print("{kept.count(is_kept => is_kept)} kept")
 }

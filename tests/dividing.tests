@@ -37,6 +37,49 @@ test "each part gets the value that it was last given, and the plan shows that" 
   expect listing(map) == "polish=90,Polish=10"
 }
 
+test "a function divides a tally by its parts' totals, and the counts stay" {
+  var map = polishes()
+  var plan = map.plan([])
+  expect plan.splits.keys() == ["polish"] and plan.splits["polish"].value == 100
+  expect plan.splits["polish"].parts == [
+    Part { form: "polish", spellings: ["polish"], total: 90 },
+    Part { form: "Polish", spellings: ["Polish"], total: 10 },
+  ]
+  plan.divide_with((_, parts) => parts.map(part => part.total))
+  map.apply(plan)
+  expect listing(map) == "polish=90,Polish=10"
+  expect ["polish", "Polish"].map(spelling => map.spellings(spelling)[0].count) == [90, 10]
+}
+
+test "divide_with asks once about each undivided split, oldest first, and may skip one" {
+  var map = numbered([:fold_case], ["c", "a", "b", "A", "B", "C"])
+  var plan = map.plan([])
+  plan.divide("a", [10, 20])
+  var asked = List<(Int, Text)>()
+  plan.divide_with((value, parts) => {
+    asked.push((value, parts[0].form))
+    if asked.size == 1 { none } else { [30, 40] }
+  })
+
+  expect asked == [(6, "c"), (5, "b")] and plan.divided.keys() == ["a", "b"]
+  map.apply(plan)
+  expect listing(map) == "c=6,a=10,b=30,A=20,B=40,C=6"
+}
+
+test "one wrong answer to divide_with undoes the earlier ones, and ends the asking" {
+  var plan =
+    numbered([:fold_case], ["C", "c", "C#", "a", "A", "b", "B"]).plan([:remove_punctuation])
+  plan.keep("C#")
+  var turns = 0
+  expect plan.divide_with((_, _) => {
+    turns += 1
+    if turns == 1 { [7, 8] } else { [9] }
+  }) fails WrongValueCount { name: "a", parts: 2, values: 1 }
+
+  expect turns == 2 and plan.divided.is_empty()
+  expect values_at(plan, "C") == [2, 3] and plan.settled["C"] == :kept("C#")
+}
+
 test "a division that fails leaves the earlier one" {
   var map = polishes()
   var plan = map.plan([])
