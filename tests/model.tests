@@ -1,67 +1,12 @@
-// Compares the package with a slow model that shares none of its code. The model has no entries,
-// only a log of uses and a value for each spelling.
-import spellmap { Display, SpellMap, Step }
-
-// There are few words, so that generated actions often meet.
-table Word       | text: Str {
-  plain          | "ab"
-  capital        | "Ab"
-  dashed         | "a-b"
-  capital_dashed | "A-b"
-  padded         | " ab"
-  capital_padded | "Ab "
-  dash           | "-"
-  empty          | ""
-}
-
-data Rule { trims: Bool, folds: Bool, drops_dashes: Bool }
-
-fn Rule.steps(self) -> List<Step> {
-  var steps = List<Step>()
-  if @trims { steps.push(:trim) }
-  if @folds { steps.push(:fold_case) }
-  if @drops_dashes { steps.push(:substitute("-", "")) }
-  steps
-}
-
-fn Rule.form(self, spelling: Str) -> Text {
-  var form: Text = if @trims { spelling.trim() } else { spelling }
-  if @folds { form = form.lower_ascii() }
-  if @drops_dashes { form.replace("-", "") } else { form }
-}
-
-type Model { rule: Rule, log: List<Text> = [], values: Map<Text, u8> = Map() }
-
-// The distinct spellings that have this form under a rule, oldest first.
-fn Model.group(self, rule: Rule, form: Str) -> List<Text> {
-  Set.of(@log.filter(used => rule.form(used) == form)).keys()
-}
-
-fn Model.spellings(self, spelling: Str) -> List<Text> { @group(@rule, @rule.form(spelling)) }
-
-fn Model.count(self, spelling: Str) -> Int { @log.count(used => used == spelling) }
-
-fn Model.get(self, spelling: Str) -> u8? { @values[try @spellings(spelling).first()] }
-
-fn Model.key(self, spelling: Str, display: Display) -> Text? {
-  uses = @log.filter(used => @rule.form(used) == @rule.form(spelling))
-  match display {
-    :first => uses.first()
-    :latest => uses.last()
-    :most_frequent => uses.max_by(used => @count(used))
-  }
-}
-
-fn Model.put(edit self, spelling: Str, value: u8) {
-  @log.push(spelling)
-  for same in @spellings(spelling) { @values[same] = value }
-}
+// Compares the package with a slow model that shares none of its code.
+import spellmap { Display, SpellMap }
+import ./slow_map { Model, Rule, Word }
 
 // A switch to another rule settles each merge by adding up its values.
 type Action = put(Word, u8) | add_one(Word) | record_use(Word) | remove(Word) | switch(Rule)
 
 test "a map agrees with the model" (rule: Rule, actions: List<Action>) {
-  var map = SpellMap<u8>.new(rule.steps()), model = Model { rule }
+  var map = SpellMap<u8>.new(rule.steps()), model = Model<u8> { rule }
   for action in actions {
     match action {
       :put(word, value) => {
@@ -90,7 +35,7 @@ test "a map agrees with the model" (rule: Rule, actions: List<Action>) {
 
 test "every switch between two rules agrees with the model, with every word in use" {
   first = each_rule()
-  var map = SpellMap<u8>.new(first.steps()), model = Model { rule: first }
+  var map = SpellMap<u8>.new(first.steps()), model = Model<u8> { rule: first }
   for word in Word.all {
     map.put(word.text, u8(1 << Int(word)))
     model.put(word.text, u8(1 << Int(word)))
@@ -117,7 +62,7 @@ fn each_rule() -> Rule {
   Rule { trims: each(false, true), folds: each(false, true), drops_dashes: each(false, true) }
 }
 
-fn switch(edit map: SpellMap<u8>, edit model: Model, next: Rule) {
+fn switch(edit map: SpellMap<u8>, edit model: Model<u8>, next: Rule) {
   var plan = map.plan(next.steps()), values = Map<Text, u8>()
   var merges = Set<Text>(), splits = Set<Text>()
   for spelling in model.log {
@@ -150,7 +95,7 @@ fn switch(edit map: SpellMap<u8>, edit model: Model, next: Rule) {
   model = Model { rule: next, log: model.log, values }
 }
 
-fn expect_agreement(edit map: SpellMap<u8>, model: Model) {
+fn expect_agreement(edit map: SpellMap<u8>, model: Model<u8>) {
   oldest = model.log.group_by(used => model.rule.form(used)).map((_, uses) => uses[0])
   expect map.size() == oldest.size
   for display in Display.all {

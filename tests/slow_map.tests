@@ -1,0 +1,57 @@
+// A slow model of a map. It has no entries, only a log of uses and a value for each spelling.
+import spellmap { Display, Step }
+
+// There are few words, so that generated actions often meet.
+pub table Word   | text: Str {
+  plain          | "ab"
+  capital        | "Ab"
+  dashed         | "a-b"
+  capital_dashed | "A-b"
+  padded         | " ab"
+  capital_padded | "Ab "
+  dash           | "-"
+  empty          | ""
+}
+
+pub data Rule { trims: Bool, folds: Bool, drops_dashes: Bool }
+
+pub fn Rule.steps(self) -> List<Step> {
+  var steps = List<Step>()
+  if @trims { steps.push(:trim) }
+  if @folds { steps.push(:fold_case) }
+  if @drops_dashes { steps.push(:substitute("-", "")) }
+  steps
+}
+
+pub fn Rule.form(self, spelling: Str) -> Text {
+  var form: Text = if @trims { spelling.trim() } else { spelling }
+  if @folds { form = form.lower_ascii() }
+  if @drops_dashes { form.replace("-", "") } else { form }
+}
+
+pub data Model<V: Owned + Copy> { rule: Rule, log: List<Text> = [], values: Map<Text, V> = Map() }
+
+// The distinct spellings that have this form under a rule, oldest first.
+pub fn Model.group(self, rule: Rule, form: Str) -> List<Text> {
+  Set.of(@log.filter(used => rule.form(used) == form)).keys()
+}
+
+pub fn Model.spellings(self, spelling: Str) -> List<Text> { @group(@rule, @rule.form(spelling)) }
+
+pub fn Model.count(self, spelling: Str) -> Int { @log.count(used => used == spelling) }
+
+pub fn Model.get(self, spelling: Str) -> V? { @values[try @spellings(spelling).first()] }
+
+pub fn Model.key(self, spelling: Str, display: Display) -> Text? {
+  uses = @log.filter(used => @rule.form(used) == @rule.form(spelling))
+  match display {
+    :first => uses.first()
+    :latest => uses.last()
+    :most_frequent => uses.max_by(used => @count(used))
+  }
+}
+
+pub fn Model.put(edit self, spelling: Str, value: V) {
+  @log.push(spelling)
+  for same in @spellings(spelling) { @values[same] = value }
+}
