@@ -1,4 +1,5 @@
-// Takes a large map through its extremes: many small merges, one huge merge and one huge split.
+// Takes a large map through its extremes: many small merges, one huge merge, one huge split, and
+// many splits whose parts all join the same two merges.
 import spellmap { SpellMap, Step }
 
 const pair_count = 250_000
@@ -15,12 +16,20 @@ fn main() {
   switch(edit map, [:trim, :fold_case], size: pair_count, value: 2)
   switch(edit map, [:fold_case, :substitute("0123456789", "")], size: 1, value: 2 * pair_count)
   switch(edit map, [:trim], size: 2 * pair_count, value: 2 * pair_count)
+
+  switch(edit map, [:fold_case], size: pair_count, value: 4 * pair_count)
+  switch(edit map, [:substitute("0123456789", "")], size: 2, value: pair_count, divides: true)
+  switch(edit map, [], size: 2 * pair_count, value: 1, divides: true)
 }
 
 // Switches to these steps, and checks the number of entries and the value of each.
-fn switch(edit map: SpellMap<Int>, steps: [Step], size: Int, value: Int) {
+fn switch(edit map: SpellMap<Int>, steps: [Step], size: Int, value: Int, divides: Bool = false) {
   started = Clock.monotonic()
   var plan = map.plan(steps)
+  if divides {
+    plan.divide_with((_, parts) => parts.map(part => part.total))
+  }
+
   plan.settle_with(candidates => Int.of(candidates.sum(candidate => i128(candidate.value))))
   map.apply(plan)
   if map.size() != size { panic("the number of entries is wrong") }
