@@ -75,8 +75,9 @@ fn regroup<V: Owned + Copy>(
   proved require moves.all_distinct(move => move.spelling)
   proved require every one in moves {
     every other in moves {
-      if one.new_form == other.new_form and not identical(one.value, other.value) {
+      if one.new_form == other.new_form {
         settled.has(one.new_form)
+          or (one.old_form == other.old_form and identical(one.value, other.value))
       }
     }
   }
@@ -84,7 +85,7 @@ fn regroup<V: Owned + Copy>(
   claim every move in moves {
     result.get(move.new_form) is some(entry)
       and entry.history.has(move.spelling)
-      and is_due(entry.value, settled.get(move.new_form), move.spelling, move.value)
+      and is_due(entry.value, settled.get(move.new_form), move.spelling, own_value(move, divided))
   }
 
   claim every form, entry in result { comes_from(entry.history, form, moves) }
@@ -99,7 +100,7 @@ fn regroup<V: Owned + Copy>(
     // but one whose spelling is kept.
     invariant every turn, other in moves {
       if regrouped.get(other.new_form) is some(entry) {
-        is_due(entry.value, settled.get(other.new_form), other.spelling, other.value)
+        is_due(entry.value, settled.get(other.new_form), other.spelling, own_value(other, divided))
           or (turn >= at and settled.get(other.new_form) is some(:kept(_)))
       }
     }
@@ -107,12 +108,13 @@ fn regroup<V: Owned + Copy>(
     invariant every form, entry in regrouped { comes_from(entry.history, form, moves[..at]) }
 
     choice = settled.get(move.new_form)
-    own = share_of(divided, move.old_form, move.new_form) else move.value
     if edit regrouped.get(move.new_form) is some(entry) {
       entry.history.put(move.spelling, move.usage)
-      if choice is some(:kept(spelling)) and spelling == move.spelling { entry.value = own }
+      if choice is some(:kept(spelling)) and spelling == move.spelling {
+        entry.value = own_value(move, divided)
+      }
     } else {
-      value = if choice is some(:given(given)) { given } else { own }
+      value = if choice is some(:given(given)) { given } else { own_value(move, divided) }
       regrouped[move.new_form] = Entry { history: history.only(move.spelling, move.usage), value }
     }
   }
@@ -120,18 +122,25 @@ fn regroup<V: Owned + Copy>(
   regrouped
 }
 
+// Returns the value that a spelling would have without a merge.
+fn own_value<V: Owned>(move: Move<V>, divided: Divisions<V>) -> read V {
+  share_of(divided, move.old_form, move.new_form) else move.value
+}
+
 // The claims above are written in terms of these definitions.
 
-// The plan shows what a new one would, and all its merges are settled.
+// The plan shows what a new one would, but for the values and totals of undivided splits, and all
+// its merges are settled.
 pub spec fn is_ready<V: Owned + Equal>(plan: Plan<V>, current: Plan<V>) -> Bool {
   current.merges == plan.merges
     and plans.are_split_alike(current.splits, plan.splits)
+    and (every form, _ in plan.divided { current.splits.get(form) == plan.splits.get(form) })
     and every form, _ in plan.merges { plan.settled.has(form) }
 }
 
 // Every spelling is still known, and has the value that it's due.
 pub spec fn keeps_values<V: Owned>(before: Entries<V>, after: Entries<V>, plan: Plan<V>) -> Bool {
-  every _, was in before {
+  every old_form, was in before {
     every spelling, _ in was.history {
       after.get(normalize(plan.steps, spelling)) is some(now)
         and now.history.has(spelling)
@@ -139,14 +148,15 @@ pub spec fn keeps_values<V: Owned>(before: Entries<V>, after: Entries<V>, plan: 
           now.value,
           plan.settled.get(normalize(plan.steps, spelling)),
           spelling,
-          was.value,
+          share_of(plan.divided, old_form, normalize(plan.steps, spelling)) else was.value,
         )
     }
   }
 }
 
-// A spelling ends with its own value, unless the user gave its merge another or kept another
-// spelling. In that last case it shares an entry with the one that was kept, which decides.
+// A spelling ends with its own value, which is its part's or else its entry's, unless the user gave
+// its merge a value or kept another spelling. Then it shares an entry with the kept one, which
+// decides.
 spec fn is_due<V: Owned>(value: V, choice: Choice<V>?, spelling: Str, own: V) -> Bool {
   match choice {
     some(:given(given)) => identical(value, given)

@@ -22,6 +22,29 @@ WrongValueCount is Shown {
 // It replaces any earlier division, and unsettles the merges that those parts join.
 pub fn Plan.divide<V: Owned + Copy>(edit self, form: Str, take values: List<V>)
     fails NoSuchSplit | WrongValueCount {
+  claim succeeds == ((old @splits).get(form)?.parts.size == (old values).size)
+  claim if fails { identical(self, old self) }
+  claim if succeeds {
+    is_division(@divided.get(form), @splits[form].parts, some(old values))
+  }
+
+  claim every other: Text {
+    other == form or identical(@divided.get(other), (old @divided).get(other))
+  }
+
+  // It unsettles the merges that its parts join, and no other.
+  claim if succeeds {
+    every merged: Text {
+      if any part in @splits[form].parts { part.form == merged } {
+        not @settled.has(merged)
+      } else {
+        identical(@settled.get(merged), (old @settled).get(merged))
+      }
+    }
+  }
+
+  claim @is_revision_of(old self)
+
   split = @splits.get(form) else fail NoSuchSplit { name: form }
   var divisions: Divisions<V> = Map()
   divisions[form] = share_out(form, split.parts, values)
@@ -32,8 +55,43 @@ pub fn Plan.divide<V: Owned + Copy>(edit self, form: Str, take values: List<V>)
 // or none to leave that split undivided. The plan only changes once every answer is in.
 pub fn Plan.divide_with<V: Owned + Copy>(edit self, decide: fn(V, [Part]) -> List<V>?)
     fails WrongValueCount {
+  claim if fails { identical(self, old self) }
+  claim succeeds == every form, split in old @splits {
+    (old @divided).has(form)
+      or if decide(split.value, split.parts) is some(values) { values.size == split.parts.size }
+  }
+
+  // An earlier division is never replaced, and every other split gets just what decide returns.
+  claim every form, shares in old @divided { identical(@divided.get(form), some(shares)) }
+  claim if succeeds {
+    every form, split in @splits {
+      (old @divided).has(form)
+        or is_division(@divided.get(form), split.parts, decide(split.value, split.parts))
+    }
+  }
+
+  // It unsettles the merges that the newly divided parts join, and no other.
+  claim every merged: Text {
+    if any form, shares in @divided { not (old @divided).has(form) and shares.has(merged) } {
+      not @settled.has(merged)
+    } else {
+      identical(@settled.get(merged), (old @settled).get(merged))
+    }
+  }
+
+  claim @is_revision_of(old self)
+
   var divisions: Divisions<V> = Map()
   for form, split in @splits {
+    invariant are_divisions_of(divisions, @splits)
+    invariant every other, shown in @splits {
+      if _rest.has(other) or @divided.has(other) {
+        not divisions.has(other)
+      } else {
+        is_division(divisions.get(other), shown.parts, decide(shown.value, shown.parts))
+      }
+    }
+
     if not @divided.has(form) and decide(split.value, split.parts) is some(values) {
       divisions[form] = share_out(form, split.parts, values)
     }
@@ -45,31 +103,115 @@ pub fn Plan.divide_with<V: Owned + Copy>(edit self, decide: fn(V, [Part]) -> Lis
 // Pairs each part's form with its value.
 fn share_out<V: Owned>(form: Str, parts: [Part], take values: List<V>) -> Map<Text, V>
     fails WrongValueCount {
+  proved require parts.all_distinct(part => part.form)
+  claim succeeds == ((old values).size == parts.size)
+  claim if succeeds {
+    is_division(some(result), parts, some(old values)) and covers(result, parts)
+  }
+
   if values.size != parts.size {
     fail WrongValueCount { name: form, parts: parts.size, values: values.size }
   }
 
   var shares = Map<Text, V>()
-  for at, value in take values { shares[parts[at].form] = value }
+  for at, value in take values {
+    invariant covers(shares, parts[..at])
+    invariant every done in 0..at {
+      identical(shares.get(parts[done].form), some((old values)[done]))
+    }
+
+    shares[parts[at].form] = value
+  }
+
   shares
 }
 
 // This takes many divisions at once, so that a merge that they all join is only looked through
 // once.
-fn Plan.add_divisions<V: Owned + Copy>(edit self, take divisions: Divisions<V>) {
-  origins = find_origins(@splits, divisions)
-  for form in joined_merges(@merges, divisions) {
-    @settled.swap_remove(form)
-    if edit @merges.get(form) is some(candidates) {
-      show_shares(edit candidates, form, origins, divisions)
+fn Plan.add_divisions<V: Owned + Copy>(edit self, divisions: Divisions<V>) {
+  proved require are_divisions_of(divisions, @splits)
+  claim every form: Text {
+    identical(@divided.get(form), divisions.get(form) else (old @divided).get(form))
+  }
+
+  claim every form: Text {
+    if is_joined(divisions, form) {
+      not @settled.has(form)
+    } else {
+      identical(@settled.get(form), (old @settled).get(form))
     }
   }
 
-  for (form, shares) in divisions.into_list() { @divided[form] = shares }
+  claim @is_revision_of(old self)
+
+  spec before = self
+  origins = find_origins(@splits, divisions)
+  joined = joined_merges(@merges, divisions)
+  unsettle(edit @settled, joined)
+  show_shares(edit @merges, joined, origins, divisions)
+  put_divisions(edit @divided, divisions)
+
+  prove list_same_spellings(@merges, before.merges)
+  prove every form, was in before.merges {
+    every spelling: Text {
+      if lists(was, spelling) { lists(@merges[form], spelling) }
+    }
+  }
+
+  prove every entries: Entries<V> {
+    if share_no_spelling(entries) and describes(before, entries) { describes(self, entries) }
+  } by {
+    divided_plan_describes(before, self, entries, origins, divisions)
+  }
+}
+
+fn unsettle<V: Owned + Copy>(edit settled: Map<Text, Choice<V>>, forms: Set<Text>) {
+  claim every form: Text {
+    if forms.has(form) {
+      not settled.has(form)
+    } else {
+      identical(settled.get(form), (old settled).get(form))
+    }
+  }
+
+  for form in forms {
+    invariant every other: Text {
+      if forms.has(other) and not _rest.has(other) {
+        not settled.has(other)
+      } else {
+        identical(settled.get(other), (old settled).get(other))
+      }
+    }
+
+    settled.swap_remove(form)
+  }
+}
+
+fn put_divisions<V: Owned + Copy>(edit divided: Divisions<V>, divisions: Divisions<V>) {
+  claim every form: Text {
+    identical(divided.get(form), divisions.get(form) else (old divided).get(form))
+  }
+
+  for form, shares in divisions {
+    invariant every other: Text {
+      identical(
+        divided.get(other),
+        if _rest.has(other) {
+          (old divided).get(other)
+        } else {
+          divisions.get(other) else (old divided).get(other)
+        },
+      )
+    }
+
+    divided[form] = shares
+  }
 }
 
 // Returns each spelling of the divided splits, with its split's form.
 fn find_origins<V: Owned>(splits: Splits<V>, divisions: Divisions<V>) -> Map<Text, Text> {
+  claim are_origins_of(result, splits, divisions)
+
   var origins = Map<Text, Text>()
   for form, _ in divisions {
     if splits.get(form) is some(split) {
@@ -84,6 +226,10 @@ fn find_origins<V: Owned>(splits: Splits<V>, divisions: Divisions<V>) -> Map<Tex
 
 // Returns the forms of the merges that the divided parts join.
 fn joined_merges<V: Owned>(merges: Merges<V>, divisions: Divisions<V>) -> Set<Text> {
+  claim every form: Text {
+    result.has(form) == (merges.has(form) and is_joined(divisions, form))
+  }
+
   var joined = Set<Text>()
   for _, shares in divisions {
     for form, _ in shares {
@@ -94,25 +240,178 @@ fn joined_merges<V: Owned>(merges: Merges<V>, divisions: Divisions<V>) -> Set<Te
   joined
 }
 
-// Has each candidate that's a divided part show that part's value. A candidate's spellings all come
-// from one entry, so the first tells which.
+// Has each candidate that's a divided part show that part's value.
 fn show_shares<V: Owned + Copy>(
+  edit merges: Merges<V>,
+  joined: Set<Text>,
+  origins: Map<Text, Text>,
+  divisions: Divisions<V>,
+) {
+  proved require every form, _ in merges { joined.has(form) or not is_joined(divisions, form) }
+  claim merges.keys() == (old merges).keys()
+  claim show_divisions(merges, old merges, origins, divisions)
+
+  for form in joined {
+    invariant merges.keys() == (old merges).keys()
+    invariant every other, was in old merges {
+      merges.get(other) is some(now)
+        and if joined.has(other) and not _rest.has(other) {
+          show_division(now, was, other, origins, divisions)
+        } else {
+          identical(now, was)
+        }
+    }
+
+    if edit merges.get(form) is some(candidates) {
+      show_shares_in(edit candidates, form, origins, divisions)
+    }
+  }
+}
+
+fn show_shares_in<V: Owned + Copy>(
   edit candidates: List<Candidate<V>>,
   form: Str,
   origins: Map<Text, Text>,
   divisions: Divisions<V>,
 ) {
+  claim show_division(candidates, old candidates, form, origins, divisions)
+
   for edit candidate in candidates {
-    if candidate.spellings.first() is some(spelling)
-        and origins.get(spelling) is some(origin)
-        and share_of(divisions, origin, form) is some(share) {
+    if share_for(candidate.spellings, form, origins, divisions) is some(share) {
       candidate.value = share
     }
   }
+}
+
+// A candidate's spellings all come from one entry, so the first tells which.
+fn share_for<V: Owned>(
+  spellings: [Text],
+  form: Str,
+  origins: Map<Text, Text>,
+  divisions: Divisions<V>,
+) -> read V? {
+  share_of(divisions, try origins.get(try spellings.first()), form)
 }
 
 // Returns the value that was given to the part that goes from the one form to the other.
 pub fn share_of<V: Owned>(divisions: Divisions<V>, old_form: Str, new_form: Str) -> read V? {
   shares = try divisions.get(old_form)
   shares.get(new_form)
+}
+
+// The claims above are written in terms of these definitions.
+
+// A split keeps its division if it's just as the user saw it, and is otherwise undivided.
+pub spec fn keeps_divisions<V: Owned + Equal>(earlier: Plan<V>, later: Plan<V>) -> Bool {
+  every form: Text {
+    if later.splits.get(form) == earlier.splits.get(form) {
+      identical(later.divided.get(form), earlier.divided.get(form))
+    } else {
+      not later.divided.has(form)
+    }
+  }
+}
+
+// The division gives each part the value in its position, or there's neither a division nor values.
+pub spec fn is_division<V: Owned>(
+  division: Map<Text, V>?,
+  parts: [Part],
+  answer: List<V>?,
+) -> Bool {
+  if answer is some(values) {
+    division is some(shares)
+      and values.size == parts.size
+      and every at, part in parts { identical(shares.get(part.form), some(values[at])) }
+  } else {
+    division is none
+  }
+}
+
+// The plan has the same steps, splits and spellings as before. Its candidates show its divisions,
+// so it still describes any map that it did.
+spec fn Plan.is_revision_of(self, before: Plan<V>) -> Bool {
+  @steps == before.steps
+    and identical(@splits, before.splits)
+    and list_same_spellings(@merges, before.merges)
+    and every entries: Entries<V> {
+      if share_no_spelling(entries) and describes(before, entries) { describes(self, entries) }
+    }
+}
+
+spec fn list_same_spellings<V: Owned>(merges: Merges<V>, others: Merges<V>) -> Bool {
+  merges.keys() == others.keys() and every form, was in others {
+    merges.get(form) is some(now)
+      and now.size == was.size
+      and every at, candidate in was { now[at].spellings == candidate.spellings }
+  }
+}
+
+spec fn have_distinct_parts<V: Owned>(splits: Splits<V>) -> Bool {
+  every _, split in splits { split.parts.all_distinct(part => part.form) }
+}
+
+// Each division is of one of the splits, and has a value for just its parts.
+spec fn are_divisions_of<V: Owned>(divisions: Divisions<V>, splits: Splits<V>) -> Bool {
+  every form, shares in divisions {
+    splits.get(form) is some(split) and covers(shares, split.parts)
+  }
+}
+
+spec fn covers<V: Owned>(shares: Map<Text, V>, parts: [Part]) -> Bool {
+  (every part in parts { shares.has(part.form) }) and every form, _ in shares {
+    any part in parts { part.form == form }
+  }
+}
+
+// One of the divided parts has this new form.
+spec fn is_joined<V: Owned>(divisions: Divisions<V>, form: Str) -> Bool {
+  any _, shares in divisions { shares.has(form) }
+}
+
+// The origins have just the spellings of the divided splits, each with a split that lists it.
+spec fn are_origins_of<V: Owned>(
+  origins: Map<Text, Text>,
+  splits: Splits<V>,
+  divisions: Divisions<V>,
+) -> Bool {
+  (every spelling, form in origins {
+    divisions.has(form)
+      and splits.get(form) is some(split)
+      and any part in split.parts { part.spellings.has(spelling) }
+  })
+    and every form, _ in divisions {
+      if splits.get(form) is some(split) {
+        every part in split.parts {
+          every spelling in part.spellings { origins.has(spelling) }
+        }
+      }
+    }
+}
+
+spec fn show_divisions<V: Owned>(
+  merges: Merges<V>,
+  before: Merges<V>,
+  origins: Map<Text, Text>,
+  divisions: Divisions<V>,
+) -> Bool {
+  every form, was in before {
+    merges.get(form) is some(now) and show_division(now, was, form, origins, divisions)
+  }
+}
+
+// The candidates are as they were, except that those with a share show it.
+spec fn show_division<V: Owned>(
+  now: [Candidate<V>],
+  was: [Candidate<V>],
+  form: Str,
+  origins: Map<Text, Text>,
+  divisions: Divisions<V>,
+) -> Bool {
+  now.size == was.size and every at, candidate in was {
+    now[at].spellings == candidate.spellings
+      and identical(
+        now[at].value,
+        share_for(candidate.spellings, form, origins, divisions) else candidate.value,
+      )
+  }
 }

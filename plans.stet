@@ -1,8 +1,8 @@
 // The merges and splits that a new normalization would cause.
 
-part dividing, proofs/plans
+part dividing, proofs/dividing, proofs/plans
 
-import ./entries { Entries, share_no_spelling }
+import ./entries { Entries, Entry, share_no_spelling }
 import ./history { History }
 import ./moves { Move, are_moves_of, by_new_form, by_old_form, is_among, list_moves }
 import ./normalization { Step, normalize }
@@ -47,6 +47,8 @@ pub type Plan<V: Owned> {
     @merges.get(form) is some(candidates)
       and if choice is :kept(spelling) { lists(candidates, spelling) }
   }
+  claim have_distinct_parts(@splits)
+  claim are_divisions_of(@divided, @splits)
 
 // The plan has no merge with this form or spelling.
 pub data NoSuchMerge { name: Text }
@@ -57,8 +59,8 @@ NoSuchMerge is Shown {
 
 internal fn make_plan<V: Owned + Copy>(entries: Entries<V>, steps: [Step]) -> Plan<V> {
   proved require share_no_spelling(entries)
-  claim result.steps == steps and result.settled.is_empty()
-  claim describes(result, entries)
+  claim result.steps == steps and result.settled.is_empty() and result.divided.is_empty()
+  claim describes(result, entries) and shows_stakes(result.splits, entries)
 
   moves = list_moves(entries, steps)
 
@@ -80,6 +82,9 @@ internal fn refresh_plan<V: Owned + Copy + Equal>(
   earlier: Plan<V>,
 ) -> Plan<V> {
   proved require share_no_spelling(entries)
+  claim result.steps == earlier.steps and result.settled.is_empty()
+  claim describes(result, entries) and shows_stakes(result.splits, entries)
+  claim keeps_divisions(earlier, result)
 
   var plan = make_plan(entries, earlier.steps)
   unchanged = earlier.divided.filter((form, _) => plan.splits.get(form) == earlier.splits.get(form))
@@ -91,7 +96,8 @@ internal fn refresh_plan<V: Owned + Copy + Equal>(
 internal fn remake_plan<V: Owned + Copy + Equal>(entries: Entries<V>, earlier: Plan<V>) -> Plan<V> {
   proved require share_no_spelling(entries)
   claim result.steps == earlier.steps and describes(result, entries)
-  claim keeps_choices(earlier, result)
+  claim shows_stakes(result.splits, entries)
+  claim keeps_divisions(earlier, result) and keeps_choices(earlier, result)
 
   plan = refresh_plan(entries, earlier)
   settled = earlier.settled.filter((form, _) => plan.merges.get(form) == earlier.merges.get(form))
@@ -272,18 +278,25 @@ fn list_parts<V: Owned>(leaving: [Move<V>]) -> List<Part> {
   proved require leaving.size > 0 and leaving.all_distinct(move => move.spelling)
   proved require every move in leaving { move.old_form == leaving[0].old_form }
   claim leave_as(result, leaving, leaving[0].old_form)
+  claim add_up(result, leaving, leaving[0].old_form)
 
-  by_new_form(leaving).map((form, moves) => {
-    Part { form, spellings: moves.map(move => move.spelling), total: total_count(moves) }
-  })
+  by_new_form(leaving).map((form, moves) => make_part(form, moves))
 }
 
-fn total_count<V: Owned>(moves: [Move<V>]) -> Int {
-  claim result == moves.sum(move => move.usage.count)
+fn make_part<V: Owned>(form: Str, moves: [Move<V>]) -> Part {
+  claim result.form == form and result.spellings == moves.map(move => move.spelling)
+  claim every known: History {
+    if every move in moves { known.get(move.spelling) == move.usage } { has_total(result, known) }
+  }
 
   var total = 0
-  for move in moves { total = history.add_uses(total, move.usage.count) }
-  total
+  for at, move in moves {
+    invariant total == moves[..at].sum(done => done.usage.count)
+
+    total = history.add_uses(total, move.usage.count)
+  }
+
+  Part { form, spellings: moves.map(move => move.spelling), total }
 }
 
 // Whether the splits are at the same forms, and send the same spellings to the same new ones. Their
@@ -291,7 +304,7 @@ fn total_count<V: Owned>(moves: [Move<V>]) -> Int {
 internal fn split_alike<V: Owned>(splits: Splits<V>, others: Splits<V>) -> Bool {
   claim result == are_split_alike(splits, others)
 
-  splits.size == others.size and splits.all((form, split) => {
+  others.all((form, _) => splits.has(form)) and splits.all((form, split) => {
     others.get(form) is some(other) and groupings(split.parts) == groupings(other.parts)
   })
 }
@@ -311,9 +324,27 @@ pub spec fn describes<V: Owned>(plan: Plan<V>, entries: Entries<V>) -> Bool {
     and (every form: Text {
       plan.splits.has(form) == would_split(entries, plan.steps, form)
     })
-    and shows_values(plan.merges, entries, plan.steps)
-    and shows_no_extras(plan.merges, entries, plan.steps)
+    and shows_values(plan.merges, entries, plan.steps, plan.divided)
+    and shows_no_extras(plan.merges, entries, plan.steps, plan.divided)
     and shows_parts(plan.splits, entries, plan.steps)
+}
+
+// Each split shows its entry's value, and each part the total of its spellings' counts.
+pub spec fn shows_stakes<V: Owned>(splits: Splits<V>, entries: Entries<V>) -> Bool {
+  every form, split in splits {
+    entries.get(form) is some(entry) and shows_stake(split, entry)
+  }
+}
+
+pub spec fn shows_stake<V: Owned>(split: Split<V>, entry: Entry<V>) -> Bool {
+  identical(split.value, entry.value)
+    and every part in split.parts { has_total(part, entry.history) }
+}
+
+spec fn has_total(part: Part, history: History) -> Bool {
+  opaque
+
+  part.total == part.spellings.sum(spelling => history.get(spelling)?.count else 0)
 }
 
 // A merge keeps its choice if it's just as the user saw it, and is otherwise unsettled.
@@ -335,7 +366,10 @@ pub spec fn Plan.gives_up(self, spelling: Str) -> Bool {
 
 // The two plans differ at most in their choices.
 spec fn Plan.shows_same_as(self, other: Plan<V>) -> Bool {
-  @steps == other.steps and identical(@merges, other.merges) and identical(@splits, other.splits)
+  @steps == other.steps
+    and identical(@merges, other.merges)
+    and identical(@splits, other.splits)
+    and identical(@divided, other.divided)
 }
 
 // The choice is to give this value, or there's neither.
@@ -396,28 +430,52 @@ pub spec fn lists_no_strangers<V: Owned>(merges: Merges<V>, entries: Entries<V>)
   }
 }
 
-// Each merge shows every spelling that would join it, with the value that it has now.
-spec fn shows_values<V: Owned>(merges: Merges<V>, entries: Entries<V>, steps: [Step]) -> Bool {
-  every _, entry in entries {
+// Each merge shows every spelling that would join it, with the value that it would otherwise have.
+spec fn shows_values<V: Owned>(
+  merges: Merges<V>,
+  entries: Entries<V>,
+  steps: [Step],
+  divided: Divisions<V>,
+) -> Bool {
+  every old_form, entry in entries {
     every spelling, _ in entry.history {
       if merges.get(normalize(steps, spelling)) is some(candidates) {
-        offers(candidates, spelling, entry.value)
+        offers(
+          candidates,
+          spelling,
+          share_of(divided, old_form, normalize(steps, spelling)) else entry.value,
+        )
       }
     }
   }
 }
 
-// Each candidate is one entry, with its value and just those of its spellings that would join the
-// merge. No two have a spelling in common, so no entry is shown twice.
-spec fn shows_no_extras<V: Owned>(merges: Merges<V>, entries: Entries<V>, steps: [Step]) -> Bool {
+// Each candidate is one entry, with its value or its part's, and just those of its spellings that
+// would join the merge. No two have a spelling in common, so no entry is shown twice.
+spec fn shows_no_extras<V: Owned>(
+  merges: Merges<V>,
+  entries: Entries<V>,
+  steps: [Step],
+  divided: Divisions<V>,
+) -> Bool {
   opaque
 
-  every form, candidates in merges {
-    are_disjoint(candidates) and every candidate in candidates {
-      any _, entry in entries {
-        identical(candidate.value, entry.value)
-          and are_bound_for(candidate.spellings, entry.history, steps, form)
-      }
+  every form, candidates in merges { are_entries(candidates, form, entries, steps, divided) }
+}
+
+spec fn are_entries<V: Owned>(
+  candidates: [Candidate<V>],
+  form: Str,
+  entries: Entries<V>,
+  steps: [Step],
+  divided: Divisions<V>,
+) -> Bool {
+  opaque
+
+  are_disjoint(candidates) and every candidate in candidates {
+    any old_form, entry in entries {
+      identical(candidate.value, share_of(divided, old_form, form) else entry.value)
+        and are_bound_for(candidate.spellings, entry.history, steps, form)
     }
   }
 }
@@ -545,8 +603,21 @@ spec fn arrive_as<V: Owned>(candidates: [Candidate<V>], moves: [Move<V>], form: 
 
 // The split has the value of the moves that leave this form, and the parts that they leave as.
 spec fn is_split_of<V: Owned>(split: Split<V>, moves: [Move<V>], form: Str) -> Bool {
-  leave_as(split.parts, moves, form) and every move in moves {
+  leave_as(split.parts, moves, form) and add_up(split.parts, moves, form) and every move in moves {
     if move.old_form == form { identical(split.value, move.value) }
+  }
+}
+
+// The parts have the right totals for whatever history the moves from this form came out of.
+spec fn add_up<V: Owned>(parts: [Part], moves: [Move<V>], form: Str) -> Bool {
+  opaque
+
+  every history: History {
+    if every move in moves {
+      move.old_form != form or history.get(move.spelling) == move.usage
+    } {
+      every part in parts { has_total(part, history) }
+    }
   }
 }
 

@@ -2,7 +2,7 @@
 // would. This file is only here for its proofs, and the package's users can't import it.
 
 import ./plans
-import ./spellmap { Candidate, Plan, SpellMap, Step }
+import ./spellmap { Candidate, Part, Plan, SpellMap, Step, normalize }
 
 // The claims of settle_with are only proved for the functions that this package passes it. A table
 // of answers stands for any function that goes by the candidates alone.
@@ -37,6 +37,15 @@ pub fn settle_in_turn(edit plan: Plan<Int>, answers: Map<Int, Int>) -> List<List
 
   asked
 }
+
+// The same stand-in for a function that's passed to divide_with.
+pub fn divide_from_table(edit plan: Plan<Int>, answers: Map<(Int, List<Part>), List<Int>>) {
+  plan.divide_with((value, parts) => answers.get((value, copy parts)))
+}
+
+// These calls have the claims of divide proved for both types.
+pub fn divide_ints(edit plan: Plan<Int>, form: Str, values: [Int]) { plan.divide(form, values) }
+pub fn divide_floats(edit plan: Plan<F64>, form: Str, values: [F64]) { plan.divide(form, values) }
 
 // A function that lends a place can't have claims. So this reads what get_or_insert lends, and then
 // writes there.
@@ -82,10 +91,17 @@ pub fn exchange_by_get(edit map: SpellMap<Int>, spelling: Str, written: Int) -> 
 // This call has the claims of plan proved for floats too, so that they can't come to depend on ==.
 pub fn plan_for_floats(map: SpellMap<F64>, steps: [Step]) -> Plan<F64> { map.plan(steps) }
 
-// A spelling that's kept has exactly the value that it had just before the plan was applied,
-// whenever the plan was made. This is for floats, since == can't tell 0.0 from -0.0.
+// A spelling that's kept has exactly the value that it would have had without the merge, whenever
+// the plan was made. This is for floats, since == can't tell 0.0 from -0.0.
 pub fn keep_and_apply(edit map: SpellMap<F64>, take plan: Plan<F64>, spelling: Str) {
-  claim if succeeds { identical(map.get(spelling), (old map).get(spelling)) }
+  spec share = plans.share_of(
+    (old plan).divided,
+    (old map).form_of(spelling),
+    normalize((old plan).steps, spelling),
+  )
+  claim if succeeds {
+    identical(map.get(spelling), share else (old map).get(spelling))
+  }
 
   plan.keep(spelling)
   map.apply(plan)
@@ -93,10 +109,15 @@ pub fn keep_and_apply(edit map: SpellMap<F64>, take plan: Plan<F64>, spelling: S
 
 // Where == sees every difference, a plan that's approved has shown exactly what was at stake.
 pub fn apply_for_ints(edit map: SpellMap<Int>, plan: Plan<Int>) {
-  claim if succeeds { plans.describes(plan, (old map).stored()) }
+  spec entries = (old map).stored()
+  claim if succeeds { plans.describes(plan, entries) }
+  claim if succeeds {
+    every form, _ in plan.divided {
+      entries.get(form) is some(entry) and plans.shows_stake(plan.splits[form], entry)
+    }
+  }
 
-  current = map.plan(plan.steps)
-  spec entries = map.stored()
+  current = plans.refresh_plan(map.stored(), plan)
   map.apply(plan)
   proof plans.equal_plan_describes(plan, current, entries)
 }

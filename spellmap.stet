@@ -219,8 +219,8 @@ pub fn SpellMap.items(self) -> List<Item<V>> {
 
 // Previews the merges and splits that these steps would cause, and changes nothing.
 pub fn SpellMap.plan<V: Owned + Copy>(self, steps: [Step]) -> Plan<V> {
-  claim result.steps == steps and result.settled.is_empty()
-  claim describes(result, @entries)
+  claim result.steps == steps and result.settled.is_empty() and result.divided.is_empty()
+  claim describes(result, @entries) and plans.shows_stakes(result.splits, @entries)
 
   make_plan(@entries, steps)
 }
@@ -229,7 +229,8 @@ pub fn SpellMap.plan<V: Owned + Copy>(self, steps: [Step]) -> Plan<V> {
 // haven't changed.
 pub fn SpellMap.replan<V: Owned + Copy + Equal>(self, earlier: Plan<V>) -> Plan<V> {
   claim result.steps == earlier.steps and describes(result, @entries)
-  claim keeps_choices(earlier, result)
+  claim plans.shows_stakes(result.splits, @entries)
+  claim plans.keeps_divisions(earlier, result) and keeps_choices(earlier, result)
 
   remake_plan(@entries, earlier)
 }
@@ -250,10 +251,12 @@ pub fn SpellMap.apply<V: Owned + Copy + Equal>(edit self, plan: Plan<V>) fails R
     }
   }
 
-  // No value is discarded unless the user has settled its merge.
+  // No value is discarded unless the user has settled its merge or divided its split.
   claim every spelling: Text {
     if (old self).usage(spelling) is not none {
-      identical(@get(spelling), (old self).get(spelling)) or plan.gives_up(spelling)
+      identical(@get(spelling), (old self).get(spelling))
+        or plan.gives_up(spelling)
+        or plan.divided.has((old self).form_of(spelling))
     }
   }
 
@@ -268,6 +271,9 @@ pub fn SpellMap.apply<V: Owned + Copy + Equal>(edit self, plan: Plan<V>) fails R
   }
 }
 
+// The entries, for the laws in proved.stet.
+internal fn SpellMap.stored(self) -> read Entries<V> { @entries }
+
 // The claims above are written in terms of these definitions.
 
 // What the map remembers of this exact spelling.
@@ -275,9 +281,6 @@ internal spec fn SpellMap.usage(self, spelling: Str) -> Usage? {
   entry = try @entries.get(@form_of(spelling))
   entry.history.get(spelling)
 }
-
-// The entries, for the laws in proved.stet.
-internal spec fn SpellMap.stored(self) -> Entries<V> { @entries }
 
 // The map remembers one more use of this spelling, as its latest, and nothing new of any other.
 internal spec fn SpellMap.has_recorded(self, spelling: Str, before: SpellMap<V>) -> Bool {

@@ -4,13 +4,14 @@
 part of plans
 
 proof fn parts_leave_as<V: Owned>(parts: [Part], leaving: [Move<V>], moves: [Move<V>], form: Str) {
-  require leave_as(parts, leaving, form)
+  require leave_as(parts, leaving, form), add_up(parts, leaving, form)
   require every move in leaving { is_among(move, moves) }
   require every move in moves {
     if move.old_form == form { is_among(move, leaving) }
   }
 
   claim leave_as(parts, moves, form)
+  claim add_up(parts, moves, form)
 }
 
 proof fn splits_show_parts<V: Owned>(
@@ -22,6 +23,8 @@ proof fn splits_show_parts<V: Owned>(
   require are_moves_of(moves, entries, steps)
   require every form, split in splits { entries.has(form) and is_split_of(split, moves, form) }
   claim shows_parts(splits, entries, steps)
+  claim shows_stakes(splits, entries)
+  claim have_distinct_parts(splits)
 }
 
 proof fn candidates_arrive_as<V: Owned>(
@@ -47,7 +50,7 @@ proof fn merges_show_no_extras<V: Owned>(
 ) {
   require are_moves_of(moves, entries, steps)
   require every form, candidates in merges { arrive_as(candidates, moves, form) }
-  claim shows_no_extras(merges, entries, steps)
+  claim shows_no_extras(merges, entries, steps, Map())
 }
 
 // Maps that are == may be in different orders, so the prover doesn't take this for granted.
@@ -57,25 +60,86 @@ pub proof fn equal_plan_describes<V: Owned + Equal>(
   entries: Entries<V>,
 ) {
   require describes(current, entries)
-  require current.steps == plan.steps, current.merges == plan.merges, current.splits == plan.splits
+  require current.steps == plan.steps, current.merges == plan.merges
+  require are_split_alike(current.splits, plan.splits)
+  require every form: Text { identical(current.divided.get(form), plan.divided.get(form)) }
   claim describes(plan, entries)
 
   prove every form, candidates in plan.merges {
     identical(current.merges.get(form), some(candidates))
   }
 
-  prove every form, parts in plan.splits { identical(current.splits.get(form), some(parts)) }
-  prove shows_no_extras(plan.merges, entries, plan.steps)
-  prove shows_parts(plan.splits, entries, plan.steps)
+  prove every form, candidates in plan.merges {
+    are_entries(candidates, form, entries, plan.steps, plan.divided)
+  } by {
+    same_shares_are_entries(candidates, form, entries, plan.steps, current.divided, plan.divided)
+  }
+
+  prove shows_values(plan.merges, entries, plan.steps, plan.divided)
+  prove shows_no_extras(plan.merges, entries, plan.steps, plan.divided)
+
+  alike_splits_show_parts(plan.splits, current.splits, entries, plan.steps)
 }
 
-// Different values only arrive at the same form if the plan has a merge there.
+proof fn same_shares_are_entries<V: Owned>(
+  candidates: [Candidate<V>],
+  form: Str,
+  entries: Entries<V>,
+  steps: [Step],
+  current: Divisions<V>,
+  divided: Divisions<V>,
+) {
+  require are_entries(candidates, form, entries, steps, current)
+  require every other: Text { identical(current.get(other), divided.get(other)) }
+  claim are_entries(candidates, form, entries, steps, divided)
+
+  prove every old_form, _ in entries {
+    identical(share_of(current, old_form, form), share_of(divided, old_form, form))
+  }
+}
+
+proof fn alike_splits_show_parts<V: Owned>(
+  splits: Splits<V>,
+  current: Splits<V>,
+  entries: Entries<V>,
+  steps: [Step],
+) {
+  require shows_parts(current, entries, steps),
+    are_split_alike(current, splits),
+    have_distinct_parts(splits)
+  claim shows_parts(splits, entries, steps)
+  claim every form: Text { splits.has(form) == current.has(form) }
+
+  prove every form, split in splits {
+    current.get(form) is some(now)
+      and now.parts.size == split.parts.size
+      and every at, part in split.parts {
+        identical(part.form, now.parts[at].form)
+          and identical(part.spellings, now.parts[at].spellings)
+      }
+  }
+
+  prove every form, split in splits {
+    entries.get(form) is some(entry) and every part in split.parts {
+      are_bound_for(part.spellings, entry.history, steps, part.form)
+    }
+  }
+
+  prove every form, split in splits {
+    every spelling, _ in entries[form].history {
+      any part in split.parts { part.spellings.has(spelling) }
+    }
+  }
+}
+
+// Different entries only arrive at the same form if the plan has a merge there.
 pub proof fn only_merges_meet<V: Owned>(plan: Plan<V>, moves: [Move<V>], entries: Entries<V>) {
   require describes(plan, entries), are_moves_of(moves, entries, plan.steps)
   claim every one in moves {
     every other in moves {
-      if one.new_form == other.new_form and not identical(one.value, other.value) {
+      if one.new_form == other.new_form {
         plan.merges.has(one.new_form)
+          or (one.old_form == other.old_form and identical(one.value, other.value))
       }
     }
   }

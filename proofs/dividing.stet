@@ -1,0 +1,136 @@
+// Lemmas that show that a plan still describes its map once some of its splits are divided.
+
+part of plans
+
+proof fn divided_plan_describes<V: Owned>(
+  before: Plan<V>,
+  after: Plan<V>,
+  entries: Entries<V>,
+  origins: Map<Text, Text>,
+  divisions: Divisions<V>,
+) {
+  require share_no_spelling(entries), describes(before, entries)
+  require after.steps == before.steps, identical(after.splits, before.splits)
+  require after.merges.keys() == before.merges.keys()
+  require are_divisions_of(divisions, before.splits),
+    are_origins_of(origins, before.splits, divisions)
+  require show_divisions(after.merges, before.merges, origins, divisions)
+  require every form: Text {
+    identical(after.divided.get(form), divisions.get(form) else before.divided.get(form))
+  }
+
+  claim describes(after, entries)
+
+  origins_are_entries(origins, before.splits, divisions, entries, before.steps)
+  prove every form: Text { after.merges.has(form) == before.merges.has(form) }
+  prove every form, now in after.merges {
+    before.merges.get(form) is some(was) and show_division(now, was, form, origins, divisions)
+  }
+
+  prove every form, was in before.merges {
+    are_entries(was, form, entries, before.steps, before.divided)
+  }
+
+  prove every form, now in after.merges {
+    are_entries(now, form, entries, before.steps, after.divided) and every spelling: Text {
+      if lists(before.merges[form], spelling) { lists(now, spelling) }
+    }
+  } by {
+    divided_candidates_are_entries(
+      now,
+      before.merges[form],
+      form,
+      entries,
+      before.steps,
+      origins,
+      divisions,
+      before.divided,
+      after.divided,
+    )
+  }
+
+  prove shows_no_extras(after.merges, entries, after.steps, after.divided)
+  prove lists_joiners(before.merges, entries, before.steps)
+  prove lists_joiners(after.merges, entries, after.steps)
+  joiners_show_values(after.merges, entries, after.steps, after.divided)
+}
+
+proof fn divided_candidates_are_entries<V: Owned>(
+  now: [Candidate<V>],
+  was: [Candidate<V>],
+  form: Str,
+  entries: Entries<V>,
+  steps: [Step],
+  origins: Map<Text, Text>,
+  divisions: Divisions<V>,
+  before: Divisions<V>,
+  after: Divisions<V>,
+) {
+  require are_entries(was, form, entries, steps, before)
+  require show_division(now, was, form, origins, divisions)
+  require trace_entries(origins, divisions, entries, steps)
+  require every other: Text {
+    identical(after.get(other), divisions.get(other) else before.get(other))
+  }
+
+  claim are_entries(now, form, entries, steps, after)
+  claim every spelling: Text {
+    if lists(was, spelling) { lists(now, spelling) }
+  }
+
+  prove every at, candidate in now { candidate.spellings == was[at].spellings }
+  prove are_disjoint(now)
+  prove every at, candidate in now {
+    every old_form, entry in entries {
+      if are_bound_for(was[at].spellings, entry.history, steps, form)
+          and identical(was[at].value, share_of(before, old_form, form) else entry.value) {
+        identical(candidate.value, share_of(after, old_form, form) else entry.value)
+      }
+    }
+  }
+}
+
+proof fn origins_are_entries<V: Owned>(
+  origins: Map<Text, Text>,
+  splits: Splits<V>,
+  divisions: Divisions<V>,
+  entries: Entries<V>,
+  steps: [Step],
+) {
+  require share_no_spelling(entries), shows_parts(splits, entries, steps)
+  require are_divisions_of(divisions, splits), are_origins_of(origins, splits, divisions)
+  claim trace_entries(origins, divisions, entries, steps)
+
+  prove every spelling, form in origins {
+    entries.get(form) is some(entry) and entry.history.has(spelling)
+  }
+}
+
+proof fn joiners_show_values<V: Owned>(
+  merges: Merges<V>,
+  entries: Entries<V>,
+  steps: [Step],
+  divided: Divisions<V>,
+) {
+  require share_no_spelling(entries), lists_joiners(merges, entries, steps)
+  require shows_no_extras(merges, entries, steps, divided)
+  claim shows_values(merges, entries, steps, divided)
+}
+
+// A spelling has an origin just if its entry is divided, and then its part has a value.
+spec fn trace_entries<V: Owned>(
+  origins: Map<Text, Text>,
+  divisions: Divisions<V>,
+  entries: Entries<V>,
+  steps: [Step],
+) -> Bool {
+  every form, entry in entries {
+    every spelling, _ in entry.history {
+      if divisions.get(form) is some(shares) {
+        origins.get(spelling) == form and shares.has(normalize(steps, spelling))
+      } else {
+        not origins.has(spelling)
+      }
+    }
+  }
+}
