@@ -151,6 +151,7 @@ fn Plan.add_divisions<V: Owned + Copy>(edit self, divisions: Divisions<V>) {
   show_shares(edit @merges, joined, origins, divisions)
   put_divisions(edit @divided, divisions)
 
+  // The candidates have the same spellings, so each one that was kept is still in its merge.
   prove list_same_spellings(@merges, before.merges)
   prove every form, was in before.merges {
     every spelling: Text {

@@ -23,14 +23,8 @@ proof fn divided_plan_describes<V: Owned>(
 
   origins_are_entries(origins, before.splits, divisions, entries, before.steps)
   prove every form: Text { after.merges.has(form) == before.merges.has(form) }
-  prove every form, now in after.merges {
-    before.merges.get(form) is some(was) and show_division(now, was, form, origins, divisions)
-  }
 
-  prove every form, was in before.merges {
-    are_entries(was, form, entries, before.steps, before.divided)
-  }
-
+  // Each candidate is still one entry, and now shows its part's value if that entry was divided.
   prove every form, now in after.merges {
     are_entries(now, form, entries, before.steps, after.divided) and every spelling: Text {
       if lists(before.merges[form], spelling) { lists(now, spelling) }
@@ -49,9 +43,8 @@ proof fn divided_plan_describes<V: Owned>(
     )
   }
 
-  prove shows_no_extras(after.merges, entries, after.steps, after.divided)
+  // No spelling has left its merge, so each is shown with the right value.
   prove lists_joiners(before.merges, entries, before.steps)
-  prove lists_joiners(after.merges, entries, after.steps)
   joiners_show_values(after.merges, entries, after.steps, after.divided)
 }
 

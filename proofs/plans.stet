@@ -92,10 +92,6 @@ proof fn same_shares_are_entries<V: Owned>(
   require are_entries(candidates, form, entries, steps, current)
   require every other: Text { identical(current.get(other), divided.get(other)) }
   claim are_entries(candidates, form, entries, steps, divided)
-
-  prove every old_form, _ in entries {
-    identical(share_of(current, old_form, form), share_of(divided, old_form, form))
-  }
 }
 
 proof fn alike_splits_show_parts<V: Owned>(
@@ -109,27 +105,6 @@ proof fn alike_splits_show_parts<V: Owned>(
     have_distinct_parts(splits)
   claim shows_parts(splits, entries, steps)
   claim every form: Text { splits.has(form) == current.has(form) }
-
-  prove every form, split in splits {
-    current.get(form) is some(now)
-      and now.parts.size == split.parts.size
-      and every at, part in split.parts {
-        identical(part.form, now.parts[at].form)
-          and identical(part.spellings, now.parts[at].spellings)
-      }
-  }
-
-  prove every form, split in splits {
-    entries.get(form) is some(entry) and every part in split.parts {
-      are_bound_for(part.spellings, entry.history, steps, part.form)
-    }
-  }
-
-  prove every form, split in splits {
-    every spelling, _ in entries[form].history {
-      any part in split.parts { part.spellings.has(spelling) }
-    }
-  }
 }
 
 // Different entries only arrive at the same form if the plan has a merge there.
@@ -152,9 +127,6 @@ pub proof fn incomparable_merge_differs<V: Owned + Equal>(
 ) {
   require merges.get(form) is some(candidates) and candidates != candidates
   claim merges != other
-
-  prove any candidate in merges[form] { candidate.value != candidate.value }
-  prove other.get(form) != merges.get(form)
 }
 
 pub proof fn equal_merges_list_joiners<V: Owned + Equal>(
@@ -165,7 +137,6 @@ pub proof fn equal_merges_list_joiners<V: Owned + Equal>(
   require describes(current, entries), current.merges == merges
   claim lists_joiners(merges, entries, current.steps) and lists_no_strangers(merges, entries)
 
-  prove lists_joiners(current.merges, entries, current.steps)
   prove lists_no_strangers(current.merges, entries)
   prove every form, candidates in merges {
     current.merges.get(form) is some(now)
