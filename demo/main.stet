@@ -18,8 +18,12 @@ fn main() {
   tags.apply(plan)
   print_tags(tags)
 
-  // This plan is never approved, so the map stays as it is.
-  print_plan(tags.plan([:fold_case, :remove_punctuation, :trim]))
+  // Minding accents again splits Café from cafe, and each takes its own share of the tally.
+  plan = tags.plan([:fold_case, :remove_punctuation, :trim])
+  print_plan(plan)
+  plan.divide_with((_, parts) => parts.map(part => part.total))
+  tags.apply(plan)
+  print_tags(tags)
 }
 
 fn print_tags(tags: SpellMap<Int>) {

@@ -11,5 +11,6 @@ test "the demo merges its tallies only once they're settled" {
     "refused: the plan has 2 unsettled merges",
     "tags: Sci-Fi (4), Café (2), Poetry (2)",
     "split of 2: Café (1) | cafe (1)",
+    "tags: Sci-Fi (4), Café (1), cafe (1), Poetry (2)",
   ]
 }

@@ -1,5 +1,6 @@
 // Compares the package with a slow model that shares none of its code.
 import spellmap { Display, SpellMap }
+import ./helpers { listing, tally }
 import ./slow_map { Model, Rule, Word }
 
 // A switch to another rule settles each merge by adding up its values.
@@ -56,6 +57,24 @@ test "adding up the candidates keeps the total of a tally, if nothing splits" (
   plan.settle_with(candidates => candidates.sum(candidate => candidate.value))
   map.apply(plan)
   expect map.items().sum(item => item.value) == words.size
+}
+
+test "dividing by the totals and adding up the candidates gives the tally of a fresh start" (
+  rule: Rule,
+  next: Rule,
+  words: List<Word>,
+) {
+  var map = SpellMap<Int>.new(rule.steps()), fresh = SpellMap<Int>.new(next.steps())
+  for word in words {
+    tally(edit map, word.text)
+    tally(edit fresh, word.text)
+  }
+
+  var plan = map.plan(next.steps())
+  plan.divide_with((_, parts) => parts.map(part => part.total))
+  plan.settle_with(candidates => candidates.sum(candidate => candidate.value))
+  map.apply(plan)
+  expect listing(map) == listing(fresh)
 }
 
 fn each_rule() -> Rule {
