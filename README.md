@@ -34,7 +34,7 @@ demo/main.stet is a longer example, which prints its plans.
 | `items()`, `size()` | Return each entry's `key` and `value`, oldest first, and the number of entries. |
 | `form_of(spelling)` | Returns the normalized form. `normalize(steps, spelling)` does that without a map. |
 
-Storing and looking up go by hash, and `key` looks through one entry's spellings. Planning and applying each visit every spelling, which took under two seconds in all for half a million.
+Storing and looking up go by hash, and `key` looks through one entry's spellings. Planning and applying each visit every spelling, which took under two seconds in all for half a million. `keep` and `divide` look through the merges that they affect, so if thousands of splits join one merge, use `divide_with`, which looks through it once.
 
 ## Steps
 Each runs once, in the order given, so put `:trim` after any step that can leave a space at an end.
@@ -102,24 +102,27 @@ If a part joins a merge, its candidate shows the value that you gave it, and `ke
 
 **Changing the normalization**
 - A plan has a merge or a split for exactly the forms where one would happen.
-- A merge has exactly one candidate for each entry that would join it, and no others. Each has that entry's value, and lists just those of its spellings that would join, once each.
-- A split has exactly one part for each new form of its entry's spellings. Each lists just the spellings that would get that form, once each.
-- `settle` and `keep` settle just the merge that you name. `settle_with` asks your function once about each unsettled merge, and settles it with the answer. It never settles one that you skip, or replaces an earlier choice. None of them changes the plan's steps, merges or splits.
-- After `apply`, every recorded spelling has the value that it had, unless that value was shown in a merge that you settled. Then it has the one that you gave, or exactly the one that the kept spelling had just before. No spelling is forgotten or made up, and each keeps its count and its age.
-- `apply` succeeds exactly when the plan shows what a new one would and all its merges are settled. It checks that on every call, and a refusal changes nothing.
-- `replan` keeps a choice exactly when its merge is unchanged.
+- A merge has exactly one candidate for each entry that would join it, and no others. Each has that entry's value, or the one that you gave its part, and lists just those of its spellings that would join, once each.
+- A split has its entry's value, and exactly one part for each new form of its spellings. Each lists just the spellings that would get that form, once each, with the total of their counts.
+- `settle` and `keep` settle just the merge that you name. `settle_with` asks your function once about each unsettled merge, and settles it with the answer. It never settles one that you skip, or replaces an earlier choice. None of them changes the plan's steps, merges, splits or divisions.
+- `divide` succeeds exactly when the split is in the plan and you give one value for each part. It records those values, and leaves the other divisions alone. `divide_with` does the same with your function's answer for each undivided split that it doesn't skip.
+- Both unsettle just the merges that those parts join, and the candidates there then show your values. If either fails, the plan is as it was.
+- After `apply`, a recorded spelling that's in no merge has the value that you gave its part, or else exactly the one that it had just before. A merge has the value that you gave it, or exactly the one that the kept spelling would have had without the merge. No spelling is forgotten or made up, and each keeps its count and its age.
+- `apply` succeeds exactly when all the merges are settled and the plan shows what a new one with its divisions would, apart from the values and totals of undivided splits. It checks that on every call, and a refusal changes nothing.
+- `replan` keeps a division exactly when its split is unchanged, and a choice exactly when its merge is, with the divisions that were kept.
 
 **The package never panics,** and has no unproved guards, so code under `must not panic` can call it.
 
 ### Where the proofs stop
-- The rules above are proved for maps of Int, and those about `plan`, `keep` and the values after `apply` for F64 too, where `==` can't tell 0.0 from -0.0. They cover calls that return.
-- `apply` and `replan` compare values with `==`. So for other types, a value that a merge discards may only be `==` to the one that you were shown.
+- The rules above are proved for maps of Int, and those about `plan`, `keep`, `divide` and `apply` for F64 too, where `==` can't tell 0.0 from -0.0. They cover calls that return.
+- `apply` and `replan` compare values with `==`. So for other types, a value that a merge or a division discards may only be `==` to the one that you were shown.
 - The package can still run out of memory. A map also stops that way once it has recorded 2^63 - 1 uses, so `stet needs` lists the opt-out `out_of_memory`.
 - Your own code can still panic, as a sum that overflows in your `settle_with` function would.
-- A function that's passed to `settle_with` is stood in for by two, in proved.stet. One gives any answer for any candidates, and the other gives any answer at any turn.
+- A function that's passed to `settle_with` is stood in for by two, in proved.stet. One gives any answer for any candidates, and the other gives any answer at any turn. One that's passed to `divide_with` is only stood in for by the first kind.
 
 ### What's only tested
 - How `normalize` runs the steps, and what each does to text. The proofs go by whatever it returns.
+- That `divide_with` asks just once about each undivided split, and in order.
 - The order in which a plan lists things, which refusal you get, and the wording of messages.
 
-normalization.tests tries the steps for spaces, punctuation, case and accents on all of Unicode. tests/model.tests compares the package with a slow model, and test/large.stet tries it at size. test/as_a_user.sh adds it to a new project, and there runs the example above and maps of other types.
+normalization.tests tries the steps for spaces, punctuation, case and accents on all of Unicode. tests/model.tests compares the package with a slow model, and tests/sessions.tests does so for any order of settling, dividing, editing and replanning. test/large.stet tries it at size. test/as_a_user.sh adds it to a new project, and there runs the examples above and maps of other types.
