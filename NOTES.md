@@ -1,8 +1,7 @@
 # Notes
 
 ## Open questions
-The owner hasn't said. Each says what the package does today.
-- **May a part that joins a merge be given a value that doesn't equal itself?** `divide` takes it, but it's then a value in that merge, so `apply` refuses the plan as `:incomparable` until the split is divided another way. A part that joins no merge can have any value. The other way is to leave the values that the user gave out of the comparison.
+None.
 
 ## Rules that must always hold
 1. Two spellings reach the same entry exactly when their normalized forms are equal.
@@ -13,6 +12,10 @@ The owner hasn't said. Each says what the package does today.
 6. Changing the normalization forgets none of my spellings, nor when and how often I used them.
 7. Nothing that I pass the package makes it panic, short of running out of room.
 8. A merge that I settle by keeping a spelling ends with exactly the value that this spelling would have had without the merge.
+9. Every snapshot that I take restores, unedited and under the same release, to a map that answers as the original would, whatever I do with it next.
+10. No snapshot, however damaged, makes restoring or planning panic, or gives me a map that breaks one of these rules.
+11. Restoring never merges or splits entries, or discards a value, except by a plan that I have approved.
+12. Later releases go on reading the JSON form that README.md gives.
 
 ## Other rules
 The owner has decided these:
@@ -21,6 +24,8 @@ The owner has decided these:
 - Applying a plan needs values that have `==`, so a map of other SpellMaps can't change its normalization.
 - To `:substitute`, a character is a code point.
 - The one opt-out stays. It's `out_of_memory`, for when a map's count of uses is full.
+- A part that joins a merge with a value that doesn't equal itself is refused. `divide` takes the value, and the plan is then `:incomparable` until the split is divided another way.
+- Plans aren't saved, and the package touches no files.
 
 These are the package's own:
 - If several spellings are the most frequent, the one that was seen first is displayed.
@@ -33,4 +38,5 @@ These are the package's own:
 - A `:replace` or `:substitute` step with nothing to look for changes nothing.
 - Dividing a split unsettles the merges that its parts join even if their candidates' values come out the same.
 - `divide_with` stops at the first answer that has the wrong number of values, and asks about no more splits.
-- `:incomparable` names a merge by its new form, and a divided split by its current form.
+- `:incomparable` names a merge by its new form, and a divided split by its current form, or its saved form in a snapshot.
+- If a snapshot has several faults, which of them is reported may depend on the order of its lists.
