@@ -11,6 +11,7 @@ import ./entries { Entries, Entry, are_filed_by, were_used_before }
 import ./history { Usage }
 import ./normalization
 import ./plans { describes, keeps_choices, make_plan, refresh_plan, remake_plan }
+import ./snapshots { save_entries }
 
 pub type Step = normalization.Step
 pub type Display = history.Display
@@ -24,6 +25,9 @@ pub type NoSuchMerge = plans.NoSuchMerge
 pub type NoSuchSplit = plans.NoSuchSplit
 pub type WrongValueCount = plans.WrongValueCount
 pub type Refusal = applying.Refusal
+pub type Snapshot<V: Owned> = snapshots.Snapshot<V>
+pub type SavedEntry<V: Owned> = snapshots.SavedEntry<V>
+pub type SavedSpelling = snapshots.SavedSpelling
 
 // Returns the normalized form of a spelling, by running each step once, in order.
 pub fn normalize(steps: [Step], spelling: Str) -> Text { normalization.normalize(steps, spelling) }
@@ -269,6 +273,11 @@ pub fn SpellMap.apply<V: Owned + Copy + Equal>(edit self, plan: Plan<V>) fails R
   prove every spelling: Text {
     if @usage(spelling) is some(usage) { (old self).usage(spelling) == usage }
   }
+}
+
+// Returns a copy of all that the map remembers, with its entries and their spellings oldest first.
+pub fn SpellMap.snapshot<V: Owned + Copy>(self) -> Snapshot<V> {
+  Snapshot { steps: @steps, display: @display, uses: @next_use, entries: save_entries(@entries) }
 }
 
 // The entries, for the laws in proved.stet.

@@ -1,4 +1,4 @@
-import spellmap { SpellMap, Step }
+import spellmap { SavedEntry, SavedSpelling, SpellMap, Step }
 
 // Stores 1 under the first spelling, 2 under the second, and so on.
 pub fn numbered(steps: [Step], spellings: [Str]) -> SpellMap<Int> {
@@ -26,4 +26,23 @@ pub Customer is Equal {
 // Adds 1 to the spelling's value, this many times.
 pub fn tally(edit map: SpellMap<Int>, spelling: Str, times: Int = 1) {
   for _ in 0..times { map.get_or_insert(spelling, 0) += 1 }
+}
+
+// Tallies each of the spellings, in a map that displays the latest.
+pub fn tallied(steps: [Step], spellings: [Str]) -> SpellMap<Int> {
+  var map = SpellMap<Int>.new(steps, :latest)
+  for spelling in spellings { tally(edit map, spelling) }
+  map
+}
+
+pub fn languages() -> SpellMap<Int> {
+  tallied([:trim, :fold_case], ["Go", "rust", "GO", "Go", "Rust"])
+}
+
+pub fn used(text: Str, count: Int, first_use: Int, latest_use: Int) -> SavedSpelling {
+  SavedSpelling { text, count, first_use, latest_use }
+}
+
+pub fn saved(form: Str, value: Int, spellings: [SavedSpelling]) -> SavedEntry<Int> {
+  SavedEntry { form, value, spellings }
 }

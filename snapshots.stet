@@ -1,0 +1,47 @@
+// All that a map remembers, as plain data.
+
+import ./entries { Entries }
+import ./history { Display, History }
+import ./normalization { Step }
+
+// A user can edit or build one, so these types promise nothing about what they hold.
+pub data Snapshot<V: Owned> {
+  steps: List<Step>,
+  display: Display,
+  // How many uses the map has ever recorded, which is the number that its next use gets.
+  uses: Int,
+  entries: List<SavedEntry<V>>,
+}
+
+pub data SavedEntry<V: Owned> { form: Text, value: V, spellings: List<SavedSpelling> }
+
+pub data SavedSpelling { text: Text, count: Int, first_use: Int, latest_use: Int }
+
+// Returns a copy of the entries, oldest first.
+pub fn save_entries<V: Owned + Copy>(entries: Entries<V>) -> List<SavedEntry<V>> {
+  var dated = entries.map((form, entry) => {
+    saved = SavedEntry { form, value: entry.value, spellings: save_history(entry.history) }
+    (history.first_use(entry.history), saved)
+  })
+
+  dated.sort_by_int(((first_use, _)) => first_use)
+
+  // This moves the entries, where map would copy each a second time.
+  var listed = List<SavedEntry<V>>()
+  for (_, saved) in take dated { listed.push(saved) }
+  listed
+}
+
+fn save_history(history: History) -> List<SavedSpelling> {
+  var saved = history.map((text, usage) => {
+    SavedSpelling {
+      text,
+      count: usage.count,
+      first_use: usage.first_use,
+      latest_use: usage.latest_use,
+    }
+  })
+
+  saved.sort_by_int(spelling => spelling.first_use)
+  saved
+}
