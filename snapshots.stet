@@ -1,8 +1,11 @@
 // All that a map remembers, as plain data.
 
+import ./damage { Damage }
 import ./entries { Entries }
-import ./history { Display, History }
+import ./history { Display, History, Usage }
 import ./normalization { Step }
+import ./plans { Plan, make_plan }
+import ./restoring { load_entries }
 
 // A user can edit or build one, so these types promise nothing about what they hold.
 pub data Snapshot<V: Owned> {
@@ -16,6 +19,16 @@ pub data Snapshot<V: Owned> {
 pub data SavedEntry<V: Owned> { form: Text, value: V, spellings: List<SavedSpelling> }
 
 pub data SavedSpelling { text: Text, count: Int, first_use: Int, latest_use: Int }
+
+// Previews the merges and splits that these steps would cause in the entries as they were saved.
+// Each split is named by its saved form.
+pub fn Snapshot.plan<V: Owned + Copy>(self, steps: [Step]) -> Plan<V> fails Damage {
+  make_plan(load_entries(self), steps)
+}
+
+internal fn SavedSpelling.usage(self) -> Usage {
+  Usage { count: @count, first_use: @first_use, latest_use: @latest_use }
+}
 
 // Returns a copy of the entries, oldest first.
 pub fn save_entries<V: Owned + Copy>(entries: Entries<V>) -> List<SavedEntry<V>> {

@@ -12,6 +12,9 @@ import ./history { Usage }
 import ./normalization
 import ./plans { describes, keeps_choices, make_plan, refresh_plan, remake_plan }
 import ./snapshots { save_entries }
+import ./damage
+
+pub type Damage = damage.Damage
 
 pub type Step = normalization.Step
 pub type Display = history.Display
