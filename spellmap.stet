@@ -7,14 +7,13 @@ pub module
 must not panic
 
 import ./applying { carry_out, is_ready, keeps_values }
+import ./damage
 import ./entries { Entries, Entry, are_filed_by, were_used_before }
 import ./history { Usage }
 import ./normalization
 import ./plans { describes, keeps_choices, make_plan, refresh_plan, remake_plan }
+import ./restoring { load_entries, refile }
 import ./snapshots { save_entries }
-import ./damage
-
-pub type Damage = damage.Damage
 
 pub type Step = normalization.Step
 pub type Display = history.Display
@@ -31,6 +30,8 @@ pub type Refusal = applying.Refusal
 pub type Snapshot<V: Owned> = snapshots.Snapshot<V>
 pub type SavedEntry<V: Owned> = snapshots.SavedEntry<V>
 pub type SavedSpelling = snapshots.SavedSpelling
+pub type Damage = damage.Damage
+pub type NeedsPlan = restoring.NeedsPlan
 
 // Returns the normalized form of a spelling, by running each step once, in order.
 pub fn normalize(steps: [Step], spelling: Str) -> Text { normalization.normalize(steps, spelling) }
@@ -281,6 +282,13 @@ pub fn SpellMap.apply<V: Owned + Copy + Equal>(edit self, plan: Plan<V>) fails R
 // Returns a copy of all that the map remembers, with its entries and their spellings oldest first.
 pub fn SpellMap.snapshot<V: Owned + Copy>(self) -> Snapshot<V> {
   Snapshot { steps: @steps, display: @display, uses: @next_use, entries: save_entries(@entries) }
+}
+
+// Makes a map from a snapshot, with today's forms. It never merges or splits entries.
+pub fn SpellMap.restore<V: Owned + Copy>(snapshot: Snapshot<V>) -> SpellMap<V>
+    fails Damage | NeedsPlan {
+  entries = refile(load_entries(snapshot), snapshot.steps)
+  SpellMap { steps: snapshot.steps, display: snapshot.display, entries, next_use: snapshot.uses }
 }
 
 // The entries, for the laws in proved.stet.

@@ -4,6 +4,10 @@ import ./helpers { languages, used }
 fn expect_damage(snapshot: Snapshot<Int>, damage: Damage) {
   expect snapshot.plan(snapshot.steps) fails damage
   expect snapshot.plan([]) fails damage
+  expect SpellMap.restore(snapshot) fails Damage(damage)
+
+  // Without its steps it would need a plan too, but damage is reported first.
+  expect SpellMap.restore(Snapshot { ..snapshot, steps: [] }) fails Damage(damage)
 }
 
 // The snapshot of languages(), with one of its spellings replaced.
