@@ -4,7 +4,7 @@ import ./damage { Damage }
 import ./entries { Entries }
 import ./history { Display, History, Usage }
 import ./normalization { Step }
-import ./plans { Plan, make_plan }
+import ./plans { Plan, make_plan, remake_plan }
 import ./restoring { load_entries }
 
 // A user can edit or build one, so these types promise nothing about what they hold.
@@ -24,6 +24,11 @@ pub data SavedSpelling { text: Text, count: Int, first_use: Int, latest_use: Int
 // Each split is named by its saved form.
 pub fn Snapshot.plan<V: Owned + Copy>(self, steps: [Step]) -> Plan<V> fails Damage {
   make_plan(load_entries(self), steps)
+}
+
+// Brings a stale plan up to date, as a map's replan does.
+pub fn Snapshot.replan<V: Owned + Copy + Equal>(self, earlier: Plan<V>) -> Plan<V> fails Damage {
+  remake_plan(load_entries(self), earlier)
 }
 
 internal fn SavedSpelling.usage(self) -> Usage {

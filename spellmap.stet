@@ -291,6 +291,16 @@ pub fn SpellMap.restore<V: Owned + Copy>(snapshot: Snapshot<V>) -> SpellMap<V>
   SpellMap { steps: snapshot.steps, display: snapshot.display, entries, next_use: snapshot.uses }
 }
 
+// Makes a map from a snapshot by approving a plan for its entries, as apply does for a map's. The
+// new map has the plan's steps.
+pub fn SpellMap.restore_with<V: Owned + Copy + Equal>(
+  snapshot: Snapshot<V>,
+  plan: Plan<V>,
+) -> SpellMap<V> fails Damage | Refusal {
+  entries = carry_out(plan, load_entries(snapshot))
+  SpellMap { steps: plan.steps, display: snapshot.display, entries, next_use: snapshot.uses }
+}
+
 // The entries, for the laws in proved.stet.
 internal fn SpellMap.stored(self) -> read Entries<V> { @entries }
 

@@ -1,5 +1,5 @@
 import spellmap { Damage, SavedSpelling, Snapshot, SpellMap }
-import ./helpers { languages, used }
+import ./helpers { languages, tallied, used }
 
 fn expect_damage(snapshot: Snapshot<Int>, damage: Damage) {
   expect snapshot.plan(snapshot.steps) fails damage
@@ -8,6 +8,11 @@ fn expect_damage(snapshot: Snapshot<Int>, damage: Damage) {
 
   // Without its steps it would need a plan too, but damage is reported first.
   expect SpellMap.restore(Snapshot { ..snapshot, steps: [] }) fails Damage(damage)
+
+  // It also comes before the refusal of a plan, such as this stale one.
+  plan = tallied([], ["a", "A"]).plan([:fold_case])
+  expect SpellMap.restore_with(snapshot, plan) fails Damage(damage)
+  expect snapshot.replan(plan) fails damage
 }
 
 // The snapshot of languages(), with one of its spellings replaced.

@@ -126,3 +126,72 @@ test "an entry may have been saved under the form that another has today" {
   snapshot.entries[1].form = "go"
   expect SpellMap.restore(snapshot).snapshot() == languages().snapshot()
 }
+
+test "a snapshot's splits can be divided, and an undivided one copies its value" {
+  var plan = stepless().plan([])
+  expect plan.merges.is_empty()
+  expect plan.splits.map((form, split) => (form, split.value, split.parts.map(part => part.total)))
+    == [("go", 3, [2, 1]), ("rust", 2, [1, 1])]
+  plan.divide("go", [2, 1])
+  expect listing(SpellMap.restore_with(stepless(), plan)) == "Go=2,rust=2,GO=1,Rust=2"
+}
+
+test "a plan for a snapshot's own steps shows what a new release has changed" {
+  snapshot = from_older_release()
+  var plan = snapshot.plan(snapshot.steps)
+  expect plan.splits.keys() == ["a=b"]
+  plan.divide_with((_, parts) => parts.map(part => part.total))
+  map = SpellMap.restore_with(snapshot, plan)
+  expect map.get("a=b") == 2 and map.get("a≠b") == 1
+}
+
+test "a split is named by its saved form, even if no spelling has that form" {
+  var snapshot = stepless()
+  snapshot.entries[0].form = "row 17"
+  expect snapshot.plan([]).splits.keys() == ["row 17", "rust"]
+}
+
+test "a snapshot's merge has to be settled, and an edit to it makes the plan stale" {
+  var snapshot = imported()
+  var plan = snapshot.plan([:fold_case])
+  expect plan.merges.keys() == ["tea"]
+  expect plan.merges["tea"].map(candidate => candidate.value) == [5, 7]
+  expect SpellMap.restore_with(snapshot, plan) fails :unsettled(["tea"])
+  plan.keep("TEA")
+  expect listing(SpellMap.restore_with(snapshot, plan)) == "Tea=7,Milk=1"
+
+  snapshot.entries[1].value = 8
+  expect SpellMap.restore_with(snapshot, plan) fails :stale
+  plan = snapshot.replan(plan)
+  expect plan.merges["tea"].map(candidate => candidate.value) == [5, 8]
+  expect plan.unsettled() == ["tea"]
+}
+
+test "an edit outside a snapshot's merges leaves the plan as it was" {
+  var snapshot = imported()
+  var plan = snapshot.plan([:fold_case])
+  plan.keep("TEA")
+  snapshot.entries[2].value = 2
+  expect listing(SpellMap.restore_with(snapshot, each(plan, snapshot.replan(plan))))
+    == "Tea=7,Milk=2"
+}
+
+test "the new map has the plan's steps, and the snapshot's display and number of uses" {
+  snapshot = Snapshot { ..imported(), display: :most_frequent, uses: 9 }
+  map = SpellMap.restore_with(snapshot, snapshot.plan([:trim]))
+  expect map.snapshot() == Snapshot { ..snapshot, steps: [:trim] }
+}
+
+test "a NaN only stops a snapshot's plan if it's in a merge, as when it's given to a part there" {
+  var map = SpellMap<F64>.new([:fold_case])
+  for spelling in ["a", "A", "a "] { map.put(spelling, 1.0) }
+  snapshot = map.snapshot()
+  var plan = snapshot.plan([:trim])
+  plan.divide("a", [F64.nan(), 2.0])
+  plan.keep("a ")
+  expect SpellMap.restore_with(snapshot, plan) fails :incomparable("a")
+
+  plan.divide("a", [2.0, F64.nan()])
+  plan.keep("a ")
+  expect SpellMap.restore_with(snapshot, plan).get("A")?.is_nan() == true
+}
