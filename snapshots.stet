@@ -1,5 +1,6 @@
 // All that a map remembers, as plain data.
 
+import json { Json }
 import ./damage { Damage }
 import ./entries { Entries }
 import ./history { Display, History, Usage }
@@ -19,6 +20,10 @@ pub data Snapshot<V: Owned> {
 pub data SavedEntry<V: Owned> { form: Text, value: V, spellings: List<SavedSpelling> }
 
 pub data SavedSpelling { text: Text, count: Int, first_use: Int, latest_use: Int }
+
+// Later releases have to read what this writes, so the names of these fields, and of the cases of
+// Step and Display, have to stay as they are.
+pub Snapshot<V: Owned + Json> is Json { is_saved = true }
 
 // Previews the merges and splits that these steps would cause in the entries as they were saved.
 // Each split is named by its saved form.
