@@ -53,14 +53,11 @@ fn check_texts(spellings: [SavedSpelling]) fails Damage {
 
 fn check_counts(spellings: [SavedSpelling], uses: Int) fails Damage {
   if uses < 0 { fail :negative_uses }
-
-  // This counts down, since the sum of the counts may not fit in an Int.
-  var uses_left = uses
   for spelling in spellings {
     if spelling.count < 1 { fail :count_below_one(spelling.text) }
-    if spelling.count > uses_left { fail :counts_exceed_uses }
-    uses_left -= spelling.count
   }
+
+  if spellings.sum(spelling => i128(spelling.count)) > uses { fail :counts_exceed_uses }
 }
 
 fn check_use_numbers(spellings: [SavedSpelling], uses: Int) fails Damage {

@@ -65,6 +65,12 @@ test "the counts can't add up to more than the number of uses" {
   expect_damage(replacing("Go", used("Go", 3, 0, 3)), :counts_exceed_uses)
 }
 
+test "the sum isn't blamed if a negative count keeps it within the number of uses" {
+  var snapshot = replacing("Rust", used("Rust", -9, 4, 4))
+  snapshot.entries[0].spellings[0].count = 9
+  expect_damage(snapshot, :count_below_one("Rust"))
+}
+
 test "counts whose sum doesn't fit in an Int are refused like any others" {
   var snapshot = languages().snapshot()
   snapshot.uses = Int.max_value()
