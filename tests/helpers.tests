@@ -1,4 +1,5 @@
-import spellmap { SavedEntry, SavedSpelling, SpellMap, Step }
+import json { Json }
+import spellmap { SavedEntry, SavedSpelling, Snapshot, SpellMap, Step }
 
 // Stores 1 under the first spelling, 2 under the second, and so on.
 pub fn numbered(steps: [Step], spellings: [Str]) -> SpellMap<Int> {
@@ -45,4 +46,8 @@ pub fn used(text: Str, count: Int, first_use: Int, latest_use: Int) -> SavedSpel
 
 pub fn saved(form: Str, value: Int, spellings: [SavedSpelling]) -> SavedEntry<Int> {
   SavedEntry { form, value, spellings }
+}
+
+pub fn through_json<V: Owned + Copy + Json>(map: SpellMap<V>) -> SpellMap<V> {
+  SpellMap.restore(json.decode<Snapshot<V>>(json.encode(map.snapshot())))
 }

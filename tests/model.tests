@@ -1,10 +1,17 @@
 // Compares the package with a slow model that shares none of its code.
 import spellmap { Display, SpellMap }
-import ./helpers { listing, tally }
+import ./helpers { listing, tally, through_json }
 import ./slow_map { Model, Rule, Word }
 
-// A switch to another rule settles each merge by adding up its values.
-type Action = put(Word, u8) | add_one(Word) | record_use(Word) | remove(Word) | switch(Rule)
+// A switch to another rule settles each merge by adding up its values. A restart saves and restores
+// the map, which the model doesn't notice.
+type Action =
+  | put(Word, u8)
+  | add_one(Word)
+  | record_use(Word)
+  | remove(Word)
+  | switch(Rule)
+  | restart
 
 test "a map agrees with the model" (rule: Rule, actions: List<Action>) {
   var map = SpellMap<u8>.new(rule.steps()), model = Model<u8> { rule }
@@ -24,10 +31,10 @@ test "a map agrees with the model" (rule: Rule, actions: List<Action>) {
       }
       :remove(word) => {
         expect map.remove(word.text) == model.get(word.text)
-        removed = model.spellings(word.text)
-        model.log.retain(used => not removed.has(used))
+        model.remove(word.text)
       }
       :switch(next) => switch(edit map, edit model, next)
+      :restart => map = through_json(map)
     }
 
     expect_agreement(edit map, model)
@@ -111,7 +118,7 @@ fn switch(edit map: SpellMap<u8>, edit model: Model<u8>, next: Rule) {
 
   plan.settle_with(candidates => u8.wrap(candidates.sum(candidate => Int(candidate.value))))
   map.apply(plan)
-  model = Model { rule: next, log: model.log, values }
+  model = Model { ..model, rule: next, values }
 }
 
 fn expect_agreement(edit map: SpellMap<u8>, model: Model<u8>) {
@@ -119,6 +126,7 @@ fn expect_agreement(edit map: SpellMap<u8>, model: Model<u8>) {
   expect map.size() == oldest.size
   for display in Display.all {
     map.display = display
+    expect map.snapshot() == model.snapshot(display)
     expect map.items().size == oldest.size
     for index, item in map.items() {
       expect model.key(oldest[index], display) == item.key

@@ -1,7 +1,7 @@
 // Snapshots as JSON.
 import json { Json }
 import spellmap { Display, Snapshot, SpellMap, Step }
-import ./helpers { languages, listing, numbered }
+import ./helpers { languages, listing, numbered, through_json }
 
 // Later releases have to go on reading the JSON in this file, so add to it and don't change it.
 const saved_languages = `{"steps":["trim","fold_case"],"display":"latest","uses":5,"entries":[`
@@ -45,10 +45,6 @@ test "every step and display keeps its name" {
 
   snapshot = SpellMap<Int>.new(steps, display).snapshot()
   expect json.encode(snapshot) == text and json.decode<Snapshot<Int>>(text) == snapshot
-}
-
-fn through_json<V: Owned + Copy + Json>(map: SpellMap<V>) -> SpellMap<V> {
-  SpellMap.restore(json.decode<Snapshot<V>>(json.encode(map.snapshot())))
 }
 
 test "awkward spellings come back as they were" {

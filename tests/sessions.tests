@@ -1,6 +1,8 @@
 // Compares a plan with a slow model, while someone settles, divides, replans and edits the map in
 // any order. The values are customers, and each new one has an email that no other has had.
-import spellmap { Choice, NoSuchMerge, NoSuchSplit, Plan, SpellMap, WrongValueCount }
+import spellmap {
+  Choice, Damage, NoSuchMerge, NoSuchSplit, Plan, Refusal, SpellMap, WrongValueCount,
+}
 import ./helpers { Customer }
 import ./slow_map { Model, Rule, Word }
 
@@ -97,7 +99,7 @@ fn Draft.applied(self, now: Model<Customer>) -> Model<Customer> {
     ),
   )
 
-  Model { rule: @next, log: now.log, values }
+  Model { ..now, rule: @next, values }
 }
 
 // With two ids, a new customer is often == to the one that it replaces.
@@ -117,6 +119,10 @@ type Action =
   | replan
   // If the plan is approved, a new one is made for this rule.
   | apply(Rule)
+  // These two do the same by way of a snapshot.
+  | replan_snapshot
+  | restore_with(Rule)
+  | restore
 
 type Session { map: SpellMap<Customer>, model: Model<Customer>, plan: Plan<Customer>, draft: Draft }
 
@@ -150,8 +156,7 @@ fn Session.act(edit self, action: Action, email: Str) {
     }
     :remove(word) => {
       @map.remove(word.text)
-      removed = @model.spellings(word.text)
-      @model.log.retain(used => not removed.has(used))
+      @model.remove(word.text)
     }
     :keep(word) => @keep(word.text)
     :settle(word, id) => {
@@ -197,7 +202,14 @@ fn Session.act(edit self, action: Action, email: Str) {
       @plan = @map.replan(@plan)
       @draft = @draft.replanned(@model)
     }
-    :apply(next) => @apply(next)
+    :apply(next) => @apply(next, (edit map, plan) => map.apply(plan))
+    :replan_snapshot => {
+      @plan = @map.snapshot().replan(@plan)
+      @draft = @draft.replanned(@model)
+    }
+    :restore_with(next) =>
+      @apply(next, (edit map, plan) => map = SpellMap.restore_with(map.snapshot(), plan))
+    :restore => @map = SpellMap.restore(@map.snapshot())
   }
 
   @expect_agreement()
@@ -213,13 +225,17 @@ fn Session.keep(edit self, spelling: Str) {
   }
 }
 
-fn Session.apply(edit self, next: Rule) {
+fn Session.apply(
+  edit self,
+  next: Rule,
+  approve: fn(edit SpellMap<Customer>, Plan<Customer>) fails Damage | Refusal,
+) {
   if @draft.is_stale(@model) {
-    expect @map.apply(@plan) fails :stale
+    expect approve(edit @map, @plan) fails :stale
   } else if not @draft.unsettled().is_empty() {
-    expect @map.apply(@plan) fails :unsettled(_)
+    expect approve(edit @map, @plan) fails :unsettled(_)
   } else {
-    @map.apply(@plan)
+    approve(edit @map, @plan)
     @model = @draft.applied(@model)
     @plan = @map.plan(next.steps())
     @draft = Draft { seen: @model, next }

@@ -1,5 +1,5 @@
 // A slow model of a map. It has no entries, only a log of uses and a value for each spelling.
-import spellmap { Display, Step }
+import spellmap { Display, SavedEntry, SavedSpelling, Snapshot, Step }
 
 // There are few words, so that generated actions often meet.
 pub table Word   | text: Str {
@@ -29,7 +29,13 @@ pub fn Rule.form(self, spelling: Str) -> Text {
   if @drops_dashes { form.replace("-", "") } else { form }
 }
 
-pub data Model<V: Owned + Copy> { rule: Rule, log: List<Text> = [], values: Map<Text, V> = Map() }
+pub data Model<V: Owned + Copy> {
+  rule: Rule,
+  log: List<Text> = [],
+  // The same log, but with a none in place of each use that was removed.
+  numbered: List<Text?> = [],
+  values: Map<Text, V> = Map(),
+}
 
 // The distinct spellings that have this form under a rule, oldest first.
 pub fn Model.group(self, rule: Rule, form: Str) -> List<Text> {
@@ -53,5 +59,29 @@ pub fn Model.key(self, spelling: Str, display: Display) -> Text? {
 
 pub fn Model.put(edit self, spelling: Str, value: V) {
   @log.push(spelling)
+  @numbered.push(spelling)
   for same in @spellings(spelling) { @values[same] = value }
+}
+
+pub fn Model.remove(edit self, spelling: Str) {
+  removed = @spellings(spelling)
+  @log.retain(used => not removed.has(used))
+  for edit used in @numbered {
+    if used is some(text) and removed.has(text) { used = none }
+  }
+}
+
+pub fn Model.snapshot(self, display: Display) -> Snapshot<V> {
+  entries = @log.group_by(used => @rule.form(used)).map((form, uses) => {
+    spellings = @spellings(uses[0]).map(text => SavedSpelling {
+      text,
+      count: @count(text),
+      first_use: @numbered.find_where(used => used == text) else panic("it's in the log"),
+      latest_use: @numbered.find_last_where(used => used == text) else panic("it's in the log"),
+    })
+
+    SavedEntry { form, value: @values[uses[0]], spellings }
+  })
+
+  Snapshot { steps: @rule.steps(), display, uses: @numbered.size, entries }
 }
