@@ -1,5 +1,5 @@
 # spellmap
-A Stet map that treats differently written keys as one, and still shows each key as someone wrote it. You describe the normalization as a list of steps. To change it later, you get a plan of merges and splits to approve.
+A Stet map that treats differently written keys as one, and still shows each key as someone wrote it. You describe the normalization as a list of steps. To change it later, you get a plan of merges and splits to approve. A snapshot keeps a map for a later run.
 
 Add it to your project with `stet add PATH/TO/THIS/FOLDER local/spellmap`. If your limits ban opt-outs, also add the line `only deps/local.spellmap may use prelude.out_of_memory` to them.
 
@@ -88,6 +88,98 @@ If a part joins a merge, its candidate shows the value that you gave it, and `ke
 - `:incomparable(form)` means that a value in that merge, or the value of that divided split, doesn't equal itself, as a NaN doesn't. Replace it in the map first, or divide again if you gave it to a part.
 
 **A value that you give stands even over a later edit that `==` can't see,** such as a new order in a Set, or a change to a field that your own `equals` ignores. That edit doesn't make the plan stale, so `apply` overwrites it. This goes for a division, and for `settle_with` even if your function returns a candidate's value. Use `keep` to have the value as it is when you apply the plan.
+
+## Saving and restoring
+The package touches no files, so keep the JSON wherever you like. Each run of this program carries on from the last:
+```stet
+import io
+import json
+import local/spellmap { Snapshot, SpellMap }
+
+fn load() -> SpellMap<Int> {
+  if not io.exists("tags.json") { return SpellMap.new([:trim, :fold_case], :latest) }
+  SpellMap.restore(json.decode<Snapshot<Int>>(io.read("tags.json")))
+}
+
+fn main() {
+  var tags = load()
+  for typed in ["Go", "GO", "Go"] { tags.get_or_insert(typed, 0) += 1 }
+  io.save("tags.json", json.encode(tags.snapshot()))
+
+  for tag in tags.items() { Console.print("{tag.key}: {tag.value}") }  // Go: 3, and next time Go: 6
+}
+```
+| Call | What it does | Fails with |
+|-|-|-|
+| `map.snapshot()` | Returns a `Snapshot`, which is a copy of all that the map remembers. | |
+| `SpellMap.restore(snapshot)` | Returns a new map, with today's forms. | `Damage`, `NeedsPlan` |
+| `snapshot.plan(steps)`, `snapshot.replan(plan)` | Plan as a map does, for the entries as they were saved. A split is named by its saved form. | `Damage` |
+| `SpellMap.restore_with(snapshot, plan)` | Approves the plan as `apply` does, and returns a new map with the plan's steps. | `Damage`, `Refusal` |
+
+They need values that can be copied. Only `replan` and `restore_with` need `==`, and only JSON needs values that are `Json`.
+
+### The JSON form
+A snapshot is plain data that you can read, edit or build. `Snapshot`, `SavedEntry` and `SavedSpelling` have the same fields as the JSON, which later releases will go on reading. The first run above writes this, without the whitespace:
+```json
+{
+  "steps": ["trim", "fold_case"],
+  "display": "latest",
+  "uses": 3,
+  "entries": [
+    {
+      "form": "go",
+      "value": 3,
+      "spellings": [
+        {"text": "Go", "count": 2, "first_use": 0, "latest_use": 2},
+        {"text": "GO", "count": 1, "first_use": 1, "latest_use": 1}
+      ]
+    }
+  ]
+}
+```
+- A display or a step is written as its name, apart from `{"replace": ["&", " and "]}` and `{"substitute": ["-_", " "]}`.
+- Uses are numbered from 0 across the whole map, and `uses` is how many it has ever recorded. Removing an entry or applying a plan renumbers nothing.
+- Entries and spellings are written oldest first. The use numbers decide their ages, so you may list them in any order.
+- Every member has to be there, except a `value` that's none.
+
+It's a saved type (`stet doc SCHEMAS`), so a program that writes or reads it runs `stet accept` before a release, and a value whose type has a `version` is written with it.
+
+**A map is full at 2^63 - 1 uses,** which is 9223372036854775807. A snapshot with that many restores as a full map. You can read it, remove from it, apply plans and save it, but recording another use stops the program as out of memory. So look at `uses` first if you don't trust a snapshot.
+
+### When a snapshot is refused
+Damage is reported first. A `Damage` gives one of the snapshot's faults, and there are no others than these:
+
+| Fault | What's wrong |
+|-|-|
+| `:no_spellings(form)` | The entry has no spellings. |
+| `:repeated_form(form)` | Two entries have this saved form. |
+| `:repeated_spelling(text)` | The spelling appears twice, in one entry or in two. |
+| `:count_below_one(text)` | Its count is below 1. |
+| `:negative_first_use(text)`, `:first_use_after_latest(text)` | Its first use is negative, or after its latest. |
+| `:latest_use_too_high(text)` | Its latest use isn't below `uses`. |
+| `:shared_use(text, other)` | The two spellings share a use number. |
+| `:negative_uses`, `:counts_exceed_uses` | `uses` is negative, or the counts add up to more. |
+
+`NeedsPlan` means that the snapshot's steps would merge or split its entries. That can happen if you've edited the steps or imported old data, or if a step has changed between releases. Make a plan, settle and divide as you would for a map, and restore with it:
+```stet
+import local/spellmap { SavedEntry, SavedSpelling, Snapshot, SpellMap }
+
+fn main() {
+  // Old data, in which each text has an entry of its own.
+  var snapshot = Snapshot<Int> { steps: [:fold_case], display: :first, uses: 2, entries: [] }
+  for number, (text, value) in [("Tea", 5), ("TEA", 7)] {
+    spelling = SavedSpelling { text, count: 1, first_use: number, latest_use: number }
+    snapshot.entries.push(SavedEntry { form: text, value, spellings: [spelling] })
+  }
+
+  var plan = snapshot.plan(snapshot.steps)
+  plan.keep("TEA")
+  drinks = SpellMap.restore_with(snapshot, plan)
+
+  for drink in drinks.items() { Console.print("{drink.key}: {drink.value}") }  // Tea: 7
+}
+```
+Saving a million spellings as JSON and restoring them took about two seconds. Planning and restoring with a plan took about five.
 
 ## What's proved
 **Storing and looking up**

@@ -32,6 +32,24 @@ example() {
   awk -v wanted="$1" '/^```/ { inside = /stet/ && ++seen == wanted; next } inside' "$package/README.md"
 }
 
+# The first run saves the JSON that the README shows, and the second carries on from it.
+example 3 > src/main.stet
+quietly needs src/main.stet --fix
+expect_output "Go: 3"
+documented=$(awk '/^```/ { inside = /json/; next } inside' "$package/README.md" | tr -d ' \n')
+[ "$(cat tags.json)" = "$documented" ]
+expect_output "Go: 6"
+
+# A full map restores, and stops at its next use, where a number that wrapped would spoil its ages.
+echo "$documented" | sed 's/"uses":3/"uses":9223372036854775804/' > tags.json
+expect_output "Go: 6"
+grep -q '"uses":9223372036854775807' tags.json
+if stet run > "$work/report" 2>&1; then exit 1; fi
+grep -q "out of memory" "$work/report"
+
+example 4 > src/main.stet
+expect_output "Tea: 7"
+
 example 2 > src/main.stet
 expect_output "polish: 2
 Polish: 1"
@@ -54,7 +72,8 @@ expect_output "Sci-Fi: 4"
 cat > src/main.stet <<'END'
 must not panic
 
-import local/spellmap { SpellMap }
+import json
+import local/spellmap { Snapshot, SpellMap }
 
 fn keeps_the_second<V: Owned + Copy + Equal>(first: V, second: V) -> Bool {
   var map = SpellMap<V>.new([])
@@ -77,8 +96,26 @@ fn divides<V: Owned + Copy + Equal>(first: V, second: V) -> Bool {
   map.items().map(item => item.value == second) == [false, true, true, false]
 }
 
+fn restores<V: Owned + Copy + Equal>(first: V, second: V) -> Bool {
+  var map = SpellMap<V>.new([])
+  map.put("a", first)
+  map.put("A", second)
+  snapshot = map.snapshot()
+  var plan = snapshot.plan([:fold_case])
+  plan.keep("A")
+  SpellMap.restore(snapshot).get("a") == first
+    and SpellMap.restore_with(snapshot, snapshot.replan(plan)).get("a") == second
+}
+
 fn works<V: Owned + Copy + Equal>(first: V, second: V) -> Bool {
-  keeps_the_second(first, second) and divides(first, second)
+  keeps_the_second(first, second) and divides(first, second) and restores(first, second)
+}
+
+// This isn't generic, since std's own guards for a record's JSON are only proved for a known type.
+fn survives_json(value: F64) -> Bool {
+  var map = SpellMap<F64>.new([])
+  map.put("a", value)
+  SpellMap.restore(json.decode<Snapshot<F64>>(json.encode(map.snapshot()))).get("a") == value
 }
 
 fn main() {
@@ -86,8 +123,9 @@ fn main() {
     works(1.5, 2.5),
     works<Text>("one", "two"),
     works(Set.of([1]), Set.of([2])),
+    survives_json(1.5),
   ]
   Console.print("{kept.count(is_kept => is_kept)} kept")
 }
 END
-expect_output "3 kept"
+expect_output "4 kept"
