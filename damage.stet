@@ -1,6 +1,7 @@
 // Finds the faults for which a snapshot is refused.
 
-import ./snapshots { SavedSpelling }
+import ./history { share_no_use }
+import ./snapshots { SavedSpelling, Snapshot }
 
 pub type Damage =
   // These name an entry by its saved form.
@@ -39,12 +40,16 @@ Damage is Shown {
 
 // Checks the spellings of all of a snapshot's entries, against each other and its number of uses.
 pub fn check_spellings(spellings: [SavedSpelling], uses: Int) fails Damage {
+  claim succeeds == are_undamaged(spellings, uses)
+
   check_texts(spellings)
   check_counts(spellings, uses)
   check_use_numbers(spellings, uses)
 }
 
 fn check_texts(spellings: [SavedSpelling]) fails Damage {
+  claim succeeds == spellings.all_distinct(spelling => spelling.text)
+
   var texts = Set<Text>()
   for spelling in spellings {
     if not texts.add(spelling.text) { fail :repeated_spelling(spelling.text) }
@@ -52,6 +57,8 @@ fn check_texts(spellings: [SavedSpelling]) fails Damage {
 }
 
 fn check_counts(spellings: [SavedSpelling], uses: Int) fails Damage {
+  claim succeeds == have_good_counts(spellings, uses)
+
   if uses < 0 { fail :negative_uses }
   for spelling in spellings {
     if spelling.count < 1 { fail :count_below_one(spelling.text) }
@@ -61,8 +68,19 @@ fn check_counts(spellings: [SavedSpelling], uses: Int) fails Damage {
 }
 
 fn check_use_numbers(spellings: [SavedSpelling], uses: Int) fails Damage {
+  claim succeeds == have_good_use_numbers(spellings, uses)
+
   var owners = Map<Int, Str>()
-  for spelling in spellings {
+  for at, spelling in spellings {
+    invariant have_good_use_numbers(spellings[..at], uses)
+    invariant every done in spellings[..at] {
+      owners.has(done.first_use) and owners.has(done.latest_use)
+    }
+
+    invariant every number, _ in owners {
+      any done in spellings[..at] { done.first_use == number or done.latest_use == number }
+    }
+
     SavedSpelling { text, first_use, latest_use, .. } = spelling
     if first_use < 0 { fail :negative_first_use(text) }
     if first_use > latest_use { fail :first_use_after_latest(text) }
@@ -73,5 +91,32 @@ fn check_use_numbers(spellings: [SavedSpelling], uses: Int) fails Damage {
 
     owners[first_use] = text
     owners[latest_use] = text
+  }
+}
+
+// The claims above are written in terms of these definitions.
+
+pub spec fn is_undamaged<V: Owned>(snapshot: Snapshot<V>) -> Bool {
+  snapshot.entries.all_distinct(saved => saved.form)
+    and (every saved in snapshot.entries { saved.spellings.size > 0 })
+    and are_undamaged(snapshot.entries.flat_map(saved => saved.spellings), snapshot.uses)
+}
+
+pub spec fn are_undamaged(spellings: [SavedSpelling], uses: Int) -> Bool {
+  spellings.all_distinct(spelling => spelling.text)
+    and have_good_counts(spellings, uses)
+    and have_good_use_numbers(spellings, uses)
+}
+
+spec fn have_good_counts(spellings: [SavedSpelling], uses: Int) -> Bool {
+  uses >= 0
+    and (every spelling in spellings { spelling.count >= 1 })
+    and spellings.sum(spelling => spelling.count) <= uses
+}
+
+spec fn have_good_use_numbers(spellings: [SavedSpelling], uses: Int) -> Bool {
+  every at, spelling in spellings {
+    0 <= spelling.first_use <= spelling.latest_use < uses
+      and every earlier in 0..at { share_no_use(spelling.usage(), spellings[earlier].usage()) }
   }
 }

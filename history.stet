@@ -121,3 +121,10 @@ pub spec fn is_listing_of(listed: [Spelling], history: History) -> Bool {
       history[listed[at - 1].text].first_use <= history[listed[at].text].first_use
     }
 }
+
+pub spec fn share_no_use(one: Usage, other: Usage) -> Bool {
+  one.first_use != other.first_use
+    and one.first_use != other.latest_use
+    and one.latest_use != other.first_use
+    and one.latest_use != other.latest_use
+}

@@ -1,11 +1,11 @@
 // All that a map remembers, as plain data.
 
 import json { Json }
-import ./damage { Damage }
+import ./damage { Damage, is_undamaged }
 import ./entries { Entries }
 import ./history { Display, History, Usage }
 import ./normalization { Step }
-import ./plans { Plan, make_plan, remake_plan }
+import ./plans { Plan, describes, make_plan, remake_plan, shows_stakes }
 import ./restoring { load_entries }
 
 // A user can edit or build one, so these types promise nothing about what they hold.
@@ -28,11 +28,31 @@ pub Snapshot<V: Owned + Json> is Json { is_saved = true }
 // Previews the merges and splits that these steps would cause in the entries as they were saved.
 // Each split is named by its saved form.
 pub fn Snapshot.plan<V: Owned + Copy>(self, steps: [Step]) -> Plan<V> fails Damage {
+  claim succeeds == is_undamaged(self)
+  claim if succeeds {
+    result.steps == steps and result.settled.is_empty() and result.divided.is_empty()
+  }
+
+  claim if succeeds and load_entries(self) returns saved {
+    describes(result, saved) and shows_stakes(result.splits, saved)
+  }
+
   make_plan(load_entries(self), steps)
 }
 
 // Brings a stale plan up to date, as a map's replan does.
 pub fn Snapshot.replan<V: Owned + Copy + Equal>(self, earlier: Plan<V>) -> Plan<V> fails Damage {
+  claim succeeds == is_undamaged(self)
+  claim if succeeds {
+    result.steps == earlier.steps
+      and plans.keeps_divisions(earlier, result)
+      and plans.keeps_choices(earlier, result)
+  }
+
+  claim if succeeds and load_entries(self) returns saved {
+    describes(result, saved) and shows_stakes(result.splits, saved)
+  }
+
   remake_plan(load_entries(self), earlier)
 }
 
@@ -67,4 +87,28 @@ fn save_history(history: History) -> List<SavedSpelling> {
 
   saved.sort_by_int(spelling => spelling.first_use)
   saved
+}
+
+// The claims above are written in terms of these definitions.
+
+// The list has each of the entries once, with its form, its value and its history, and no others.
+pub spec fn lists_entries<V: Owned>(listed: [SavedEntry<V>], entries: Entries<V>) -> Bool {
+  listed.all_distinct(saved => saved.form)
+    and (every saved in listed {
+      entries.get(saved.form) is some(entry)
+        and identical(saved.value, entry.value)
+        and lists_history(saved.spellings, entry.history)
+    })
+    and every form, _ in entries {
+      any saved in listed { saved.form == form }
+    }
+}
+
+// The list has each of the history's spellings once, with its usage, and no others.
+pub spec fn lists_history(listed: [SavedSpelling], history: History) -> Bool {
+  listed.all_distinct(spelling => spelling.text)
+    and (every spelling in listed { history.get(spelling.text) == spelling.usage() })
+    and every text, _ in history {
+      any spelling in listed { spelling.text == text }
+    }
 }

@@ -6,13 +6,13 @@ pub module
 // its own values, and those that go by == aren't true of floats. test/as_a_user.sh checks this.
 must not panic
 
-import ./applying { carry_out, is_ready, keeps_values }
-import ./damage
+import ./applying { carry_out, invents_nothing, is_ready, keeps_values }
+import ./damage { is_undamaged }
 import ./entries { Entries, Entry, are_filed_by, were_used_before }
 import ./history { Usage }
 import ./normalization
 import ./plans { describes, keeps_choices, make_plan, refresh_plan, remake_plan }
-import ./restoring { load_entries, refile }
+import ./restoring { are_grouped_by, differ_only_in_forms, load_entries, refile }
 import ./snapshots { save_entries }
 
 pub type Step = normalization.Step
@@ -287,6 +287,16 @@ pub fn SpellMap.snapshot<V: Owned + Copy>(self) -> Snapshot<V> {
 // Makes a map from a snapshot, with today's forms. It never merges or splits entries.
 pub fn SpellMap.restore<V: Owned + Copy>(snapshot: Snapshot<V>) -> SpellMap<V>
     fails Damage | NeedsPlan {
+  claim (fails Damage(_)) == not is_undamaged(snapshot)
+  claim if load_entries(snapshot) returns saved {
+    succeeds == are_grouped_by(saved, snapshot.steps)
+      and if succeeds { differ_only_in_forms(saved, result.entries) }
+  }
+
+  claim if succeeds {
+    result.steps == snapshot.steps and result.goes_on_from(snapshot)
+  }
+
   entries = refile(load_entries(snapshot), snapshot.steps)
   SpellMap { steps: snapshot.steps, display: snapshot.display, entries, next_use: snapshot.uses }
 }
@@ -297,6 +307,19 @@ pub fn SpellMap.restore_with<V: Owned + Copy + Equal>(
   snapshot: Snapshot<V>,
   plan: Plan<V>,
 ) -> SpellMap<V> fails Damage | Refusal {
+  claim (fails Damage(_)) == not is_undamaged(snapshot)
+  claim if load_entries(snapshot) returns saved and refresh_plan(saved, plan) returns current {
+    succeeds == is_ready(plan, current)
+  }
+
+  claim if succeeds and load_entries(snapshot) returns saved {
+    keeps_values(saved, result.entries, plan)
+      and invents_nothing(saved, result.entries)
+      and plans.lists_joiners(plan.merges, saved, plan.steps)
+  }
+
+  claim if succeeds { result.steps == plan.steps and result.goes_on_from(snapshot) }
+
   entries = carry_out(plan, load_entries(snapshot))
   SpellMap { steps: plan.steps, display: snapshot.display, entries, next_use: snapshot.uses }
 }
@@ -321,6 +344,11 @@ internal spec fn SpellMap.has_recorded(self, spelling: Str, before: SpellMap<V>)
     and usage.first_use == (before.usage(spelling)?.first_use else before.next_use)
     and usage.latest_use == before.next_use
     and every other: Text { other == spelling or @usage(other) == before.usage(other) }
+}
+
+// The map displays its keys, and numbers its next use, as the snapshot says.
+spec fn SpellMap.goes_on_from(self, snapshot: Snapshot<V>) -> Bool {
+  @display == snapshot.display and @next_use == snapshot.uses
 }
 
 // The entry that one spelling reaches was first used no later than the other's.
