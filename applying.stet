@@ -1,6 +1,6 @@
 // Checks a plan against a map's entries, and carries it out.
 
-import ./entries { Entries, Entry, are_filed_by, share_no_spelling }
+import ./entries { Entries, Entry, are_filed_by, share_no_spelling, total_count }
 import ./history { History }
 import ./moves { Move, list_moves }
 import ./normalization { Step, normalize }
@@ -34,6 +34,7 @@ internal fn carry_out<V: Owned + Copy + Equal>(plan: Plan<V>, entries: Entries<V
   claim if succeeds { are_filed_by(result, plan.steps) }
   claim if succeeds { keeps_values(entries, result, plan) }
   claim if succeeds { invents_nothing(entries, result) }
+  claim if succeeds { total_count(result) == total_count(entries) }
   claim if succeeds { plans.lists_joiners(plan.merges, entries, plan.steps) }
   claim if succeeds { plans.lists_no_strangers(plan.merges, entries) }
 
@@ -89,6 +90,7 @@ fn regroup<V: Owned + Copy>(
   }
 
   claim every form, entry in result { comes_from(entry.history, form, moves) }
+  claim total_count(result) == moves.sum(move => move.usage.count)
 
   var regrouped: Entries<V> = Map()
   for at, move in moves {
@@ -106,6 +108,7 @@ fn regroup<V: Owned + Copy>(
     }
 
     invariant every form, entry in regrouped { comes_from(entry.history, form, moves[..at]) }
+    invariant total_count(regrouped) == moves[..at].sum(done => done.usage.count)
 
     choice = settled.get(move.new_form)
     if edit regrouped.get(move.new_form) is some(entry) {

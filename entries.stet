@@ -1,6 +1,6 @@
 // How a map stores its entries.
 
-import ./history { History }
+import ./history { History, share_no_use, total_of }
 import ./normalization { Step, normalize }
 
 pub data Entry<V: Owned> { history: History, value: V }
@@ -29,4 +29,24 @@ pub spec fn were_used_before<V: Owned>(entries: Entries<V>, use_number: Int) -> 
   every _, entry in entries {
     every _, usage in entry.history { usage.first_use <= usage.latest_use < use_number }
   }
+}
+
+// Every spelling has been used, and has use numbers from 0 up that no other spelling has.
+pub spec fn have_own_uses<V: Owned>(entries: Entries<V>) -> Bool {
+  opaque
+
+  every _, entry in entries {
+    every spelling, usage in entry.history {
+      usage.count >= 1 and usage.first_use >= 0 and every _, other in entries {
+        every another, its_usage in other.history {
+          spelling == another or share_no_use(usage, its_usage)
+        }
+      }
+    }
+  }
+}
+
+// The sum of all the spellings' counts.
+pub spec fn total_count<V: Owned>(entries: Entries<V>) -> Int {
+  entries.entry_list().sum(filed => total_of(filed.value.history))
 }

@@ -15,6 +15,7 @@ pub data Spelling { text: Text, count: Int }
 // Returns a history that has just this spelling.
 pub fn only(spelling: Str, usage: Usage) -> History {
   claim result.size == 1 and result.get(spelling) == usage
+  claim total_of(result) == usage.count
 
   var history = Map<Text, Usage>()
   history.put(spelling, usage)
@@ -38,6 +39,8 @@ pub fn record(edit history: History, spelling: Str, use_number: Int) {
   claim every other: Text {
     other == spelling or history.get(other) == (old history).get(other)
   }
+
+  claim total_of(history) == total_of(old history) + 1
 
   unused = Usage { count: 0, first_use: use_number, latest_use: use_number }
   edit usage = history.get_or_insert(spelling, unused)
@@ -128,3 +131,6 @@ pub spec fn share_no_use(one: Usage, other: Usage) -> Bool {
     and one.latest_use != other.first_use
     and one.latest_use != other.latest_use
 }
+
+// The sum of the spellings' counts.
+pub spec fn total_of(history: History) -> Int { history.entry_list().sum(seen => seen.value.count) }

@@ -1,7 +1,7 @@
 // Works out where a new normalization would send each spelling.
 
-import ./entries { Entries, share_no_spelling }
-import ./history { Usage }
+import ./entries { Entries, share_no_spelling, total_count }
+import ./history { Usage, total_of }
 import ./normalization { Step, normalize }
 
 // A move borrows the value of the entry that it leaves, so that nothing has to look that up again.
@@ -19,6 +19,7 @@ internal fn list_moves<V: Owned>(entries: Entries<V>, steps: [Step]) -> List<Mov
   proved require share_no_spelling(entries)
   claim are_moves_of(result, entries, steps)
   claim result.all_distinct(move => move.spelling)
+  claim result.sum(move => move.usage.count) == total_count(entries)
 
   var moves = List<Move<V>>()
   for old_form, entry in entries {
@@ -30,7 +31,16 @@ internal fn list_moves<V: Owned>(entries: Entries<V>, steps: [Step]) -> List<Mov
         and source.history.has(move.spelling)
     }
 
+    invariant moves.sum(move => move.usage.count)
+        + _rest.entry_list().sum(left => total_of(left.value.history))
+      == total_count(entries)
+
+    spec due = moves.sum(move => move.usage.count) + total_of(entry.history)
     for spelling, usage in entry.history {
+      invariant moves.sum(move => move.usage.count)
+          + _rest.entry_list().sum(left => left.value.count)
+        == due
+
       new_form = normalize(steps, spelling)
       moves.push(Move { spelling, usage, value: entry.value, old_form, new_form })
     }

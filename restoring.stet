@@ -3,8 +3,10 @@
 part proofs/restoring
 
 import ./damage { Damage, are_undamaged, check_spellings, is_undamaged }
-import ./entries { Entries, Entry, are_filed_by, share_no_spelling, were_used_before }
-import ./history { History, share_no_use }
+import ./entries {
+  Entries, Entry, are_filed_by, have_own_uses, share_no_spelling, total_count, were_used_before,
+}
+import ./history { History, share_no_use, total_of }
 import ./normalization { Step, normalize }
 import ./snapshots { SavedEntry, SavedSpelling, Snapshot, lists_entries, lists_history }
 
@@ -25,18 +27,24 @@ pub fn load_entries<V: Owned + Copy>(snapshot: Snapshot<V>) -> Entries<V> fails 
     share_no_spelling(result) and were_used_before(result, snapshot.uses)
   }
 
+  claim if succeeds { have_own_uses(result) }
+  claim if succeeds { total_count(result) <= snapshot.uses }
+
   check_spellings(snapshot.entries.flat_map(saved => saved.spellings), snapshot.uses)
   proof flattened_are_apart(snapshot.entries)
   var entries: Entries<V> = Map()
   for at, saved in snapshot.entries {
     invariant lists_entries(snapshot.entries[..at], entries)
     invariant every done in snapshot.entries[..at] { done.spellings.size > 0 }
+    invariant total_count(entries)
+      == snapshot.entries[..at].sum(done => done.spellings.sum(spelling => spelling.count))
 
     if entries.has(saved.form) { fail :repeated_form(saved.form) }
     history = load_history(saved.spellings) else fail :no_spellings(saved.form)
     entries[saved.form] = Entry { history, value: saved.value }
   }
 
+  proof flattened_total(snapshot.entries)
   proof undamaged_entries_are_sound(snapshot.entries, entries, snapshot.uses)
   entries
 }
@@ -45,6 +53,7 @@ fn load_history(spellings: [SavedSpelling]) -> History? {
   claim (result is none) == spellings.is_empty()
   claim if result is some(history) and spellings.all_distinct(spelling => spelling.text) {
     lists_history(spellings, history)
+      and total_of(history) == spellings.sum(spelling => spelling.count)
   }
 
   History.of(Map.of(spellings, spelling => (spelling.text, spelling.usage())))
@@ -57,9 +66,13 @@ pub fn refile<V: Owned + Copy>(entries: Entries<V>, steps: [Step]) -> Entries<V>
     are_filed_by(result, steps) and differ_only_in_forms(entries, result)
   }
 
+  claim if succeeds { total_count(result) == total_count(entries) }
+
   var refiled: Entries<V> = Map()
   for _, entry in entries {
     invariant are_filed_by(refiled, steps)
+    invariant total_count(refiled) + _rest.entry_list().sum(left => total_of(left.value.history))
+      == total_count(entries)
     invariant every done, was in entries {
       _rest.has(done) or identical(refiled.get(normalize(steps, was.history.key_at(0))), some(was))
     }

@@ -8,7 +8,7 @@ must not panic
 
 import ./applying { carry_out, invents_nothing, is_ready, keeps_values }
 import ./damage { is_undamaged }
-import ./entries { Entries, Entry, are_filed_by, were_used_before }
+import ./entries { Entries, Entry, are_filed_by, have_own_uses, total_count, were_used_before }
 import ./history { Usage }
 import ./normalization
 import ./plans { describes, keeps_choices, make_plan, refresh_plan, remake_plan }
@@ -45,6 +45,8 @@ pub type SpellMap<V: Owned> {
 }
   claim are_filed_by(@entries, @steps)
   claim were_used_before(@entries, @next_use)
+  claim have_own_uses(@entries)
+  claim 0 <= @next_use and total_count(@entries) <= @next_use
 
 pub data Item<V: Owned> { key: Str, value: read V }
 

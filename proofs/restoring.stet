@@ -11,6 +11,7 @@ proof fn undamaged_entries_are_sound<V: Owned>(
     are_undamaged(listed.flat_map(saved => saved.spellings), uses)
   claim share_no_spelling(entries)
   claim were_used_before(entries, uses)
+  claim have_own_uses(entries)
 
   flattened_are_apart(listed)
   flattened_has_each(listed)
@@ -26,6 +27,18 @@ proof fn flattened_has_each<V: Owned>(listed: [SavedEntry<V>]) {
   claim every spelling: SavedSpelling {
     listed.flat_map(saved => saved.spellings).has(spelling)
       == any saved in listed { saved.spellings.has(spelling) }
+  }
+}
+
+proof fn flattened_total<V: Owned>(listed: [SavedEntry<V>]) {
+  claim listed.flat_map(saved => saved.spellings).sum(spelling => spelling.count)
+    == listed.sum(saved => saved.spellings.sum(spelling => spelling.count))
+
+  if listed.last() is some(last) {
+    earlier = listed[..listed.size - 1]
+    flattened_total(earlier)
+    prove listed.flat_map(saved => saved.spellings)
+      == earlier.flat_map(saved => saved.spellings) + last.spellings
   }
 }
 
