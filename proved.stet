@@ -1,8 +1,10 @@
 // Laws that can't be claimed on the functions that they're about. Each makes the calls that a user
 // would. This file is only here for its proofs, and the package's users can't import it.
 
+import json
 import ./plans
-import ./spellmap { Candidate, Part, Plan, SpellMap, Step, normalize }
+import ./restoring
+import ./spellmap { Candidate, Part, Plan, Snapshot, SpellMap, Step, normalize }
 
 // The claims of settle_with are only proved for the functions that this package passes it. A table
 // of answers stands for any function that goes by the candidates alone.
@@ -120,4 +122,73 @@ pub fn apply_for_ints(edit map: SpellMap<Int>, plan: Plan<Int>) {
   current = plans.refresh_plan(map.stored(), plan)
   map.apply(plan)
   proof plans.equal_plan_describes(plan, current, entries)
+}
+
+// Every snapshot that's taken restores, to a map that remembers just what the original does.
+fn save_and_restore<V: Owned + Copy>(map: SpellMap<V>) -> SpellMap<V> {
+  claim succeeds and result.remembers_same_as(map)
+
+  snapshot = map.snapshot()
+  loaded = restoring.load_entries(snapshot)
+  proof restoring.reloaded_entries_fit(snapshot.entries, map.stored(), loaded, map.steps)
+  restored = SpellMap.restore(snapshot)
+  proof restoring.refiled_entries_stay(loaded, restored.stored(), map.steps)
+  restored
+}
+
+// These calls have that proved for both types.
+pub fn save_and_restore_ints(map: SpellMap<Int>) -> SpellMap<Int> { save_and_restore(map) }
+pub fn save_and_restore_floats(map: SpellMap<F64>) -> SpellMap<F64> { save_and_restore(map) }
+
+pub proof fn json_reads_back(snapshot: Snapshot<Int>) {
+  claim json.decode<Snapshot<Int>>(json.encode(snapshot)) == snapshot
+}
+
+// Without a plan, restoring loses no value or use.
+pub fn restore_floats(snapshot: Snapshot<F64>) -> SpellMap<F64> {
+  claim if succeeds {
+    every saved in snapshot.entries {
+      every spelling in saved.spellings {
+        identical(result.get(spelling.text), some(saved.value))
+          and result.usage(spelling.text) == spelling.usage()
+      }
+    }
+  }
+
+  SpellMap.restore(snapshot)
+}
+
+// With a plan, it only discards a value if the user has settled its merge or divided its split.
+pub fn restore_floats_with(snapshot: Snapshot<F64>, plan: Plan<F64>) -> SpellMap<F64> {
+  claim if succeeds {
+    every saved in snapshot.entries {
+      every spelling in saved.spellings {
+        identical(result.get(spelling.text), some(saved.value))
+          or plan.gives_up(spelling.text)
+          or plan.divided.has(saved.form)
+      }
+    }
+  }
+
+  claim if succeeds {
+    every saved in snapshot.entries {
+      every spelling in saved.spellings { result.usage(spelling.text) == spelling.usage() }
+    }
+  }
+
+  loaded = restoring.load_entries(snapshot)
+  restored = SpellMap.restore_with(snapshot, plan)
+  prove every form, entry in loaded {
+    every spelling, _ in entry.history {
+      identical(restored.get(spelling), some(entry.value))
+        or plan.gives_up(spelling)
+        or plan.divided.has(form)
+    }
+  }
+
+  prove every _, entry in loaded {
+    every spelling, usage in entry.history { restored.usage(spelling) == usage }
+  }
+
+  restored
 }

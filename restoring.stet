@@ -8,7 +8,9 @@ import ./entries {
 }
 import ./history { History, share_no_use, total_of }
 import ./normalization { Step, normalize }
-import ./snapshots { SavedEntry, SavedSpelling, Snapshot, lists_entries, lists_history }
+import ./snapshots {
+  SavedEntry, SavedSpelling, Snapshot, lists_entries, lists_history, sum_of_counts,
+}
 
 // The snapshot's steps would merge or split its entries.
 pub data NeedsPlan {}
@@ -37,7 +39,7 @@ pub fn load_entries<V: Owned + Copy>(snapshot: Snapshot<V>) -> Entries<V> fails 
     invariant lists_entries(snapshot.entries[..at], entries)
     invariant every done in snapshot.entries[..at] { done.spellings.size > 0 }
     invariant total_count(entries)
-      == snapshot.entries[..at].sum(done => done.spellings.sum(spelling => spelling.count))
+      == snapshot.entries[..at].sum(done => sum_of_counts(done.spellings))
 
     if entries.has(saved.form) { fail :repeated_form(saved.form) }
     history = load_history(saved.spellings) else fail :no_spellings(saved.form)
@@ -52,8 +54,7 @@ pub fn load_entries<V: Owned + Copy>(snapshot: Snapshot<V>) -> Entries<V> fails 
 fn load_history(spellings: [SavedSpelling]) -> History? {
   claim (result is none) == spellings.is_empty()
   claim if result is some(history) and spellings.all_distinct(spelling => spelling.text) {
-    lists_history(spellings, history)
-      and total_of(history) == spellings.sum(spelling => spelling.count)
+    lists_history(spellings, history) and total_of(history) == sum_of_counts(spellings)
   }
 
   History.of(Map.of(spellings, spelling => (spelling.text, spelling.usage())))

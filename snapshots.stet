@@ -2,8 +2,8 @@
 
 import json { Json }
 import ./damage { Damage, is_undamaged }
-import ./entries { Entries }
-import ./history { Display, History, Usage }
+import ./entries { Entries, total_count }
+import ./history { Display, History, Usage, total_of }
 import ./normalization { Step }
 import ./plans { Plan, describes, make_plan, remake_plan, shows_stakes }
 import ./restoring { load_entries }
@@ -62,20 +62,38 @@ internal fn SavedSpelling.usage(self) -> Usage {
 
 // Returns a copy of the entries, oldest first.
 pub fn save_entries<V: Owned + Copy>(entries: Entries<V>) -> List<SavedEntry<V>> {
+  claim lists_entries(result, entries)
+  claim are_oldest_first(result)
+  claim result.sum(saved => sum_of_counts(saved.spellings)) == total_count(entries)
+
   var dated = entries.map((form, entry) => {
     saved = SavedEntry { form, value: entry.value, spellings: save_history(entry.history) }
     (history.first_use(entry.history), saved)
   })
 
+  prove dated.all_distinct(pair => pair.1.form)
+  prove dated.sum(pair => sum_of_counts(pair.1.spellings)) == total_count(entries)
   dated.sort_by_int(((first_use, _)) => first_use)
+  prove dated.all_distinct(pair => pair.1.form)
+  prove every pair in dated { pair.1.spellings.first()?.first_use == pair.0 }
 
   // This moves the entries, where map would copy each a second time.
   var listed = List<SavedEntry<V>>()
-  for (_, saved) in take dated { listed.push(saved) }
+  spec sorted = dated
+  for at, (_, saved) in take dated {
+    invariant listed.sum(done => sum_of_counts(done.spellings))
+      == sorted[..at].sum(pair => sum_of_counts(pair.1.spellings))
+
+    listed.push(saved)
+  }
+
   listed
 }
 
 fn save_history(history: History) -> List<SavedSpelling> {
+  claim lists_history(result, history) and is_oldest_first(result)
+  claim sum_of_counts(result) == total_of(history)
+
   var saved = history.map((text, usage) => {
     SavedSpelling {
       text,
@@ -112,3 +130,20 @@ pub spec fn lists_history(listed: [SavedSpelling], history: History) -> Bool {
       any spelling in listed { spelling.text == text }
     }
 }
+
+pub spec fn are_oldest_first<V: Owned>(listed: [SavedEntry<V>]) -> Bool {
+  (every saved in listed {
+    saved.spellings.size > 0 and is_oldest_first(saved.spellings)
+  })
+    and every at in 1..listed.size {
+      listed[at - 1].spellings[0].first_use <= listed[at].spellings[0].first_use
+    }
+}
+
+spec fn is_oldest_first(listed: [SavedSpelling]) -> Bool {
+  every at, spelling in listed {
+    every earlier in 0..at { listed[earlier].first_use <= spelling.first_use }
+  }
+}
+
+pub spec fn sum_of_counts(listed: [SavedSpelling]) -> Int { listed.sum(spelling => spelling.count) }

@@ -13,7 +13,7 @@ import ./history { Usage }
 import ./normalization
 import ./plans { describes, keeps_choices, make_plan, refresh_plan, remake_plan }
 import ./restoring { are_grouped_by, differ_only_in_forms, load_entries, refile }
-import ./snapshots { save_entries }
+import ./snapshots { are_oldest_first, lists_entries, save_entries }
 
 pub type Step = normalization.Step
 pub type Display = history.Display
@@ -283,7 +283,13 @@ pub fn SpellMap.apply<V: Owned + Copy + Equal>(edit self, plan: Plan<V>) fails R
 
 // Returns a copy of all that the map remembers, with its entries and their spellings oldest first.
 pub fn SpellMap.snapshot<V: Owned + Copy>(self) -> Snapshot<V> {
-  Snapshot { steps: @steps, display: @display, uses: @next_use, entries: save_entries(@entries) }
+  claim @steps == result.steps and @goes_on_from(result)
+  claim lists_entries(result.entries, @entries) and are_oldest_first(result.entries)
+  claim is_undamaged(result)
+
+  entries = save_entries(@entries)
+  proof restoring.sound_entries_are_undamaged(entries, @entries, @next_use)
+  Snapshot { steps: @steps, display: @display, uses: @next_use, entries }
 }
 
 // Makes a map from a snapshot, with today's forms. It never merges or splits entries.
@@ -346,6 +352,16 @@ internal spec fn SpellMap.has_recorded(self, spelling: Str, before: SpellMap<V>)
     and usage.first_use == (before.usage(spelling)?.first_use else before.next_use)
     and usage.latest_use == before.next_use
     and every other: Text { other == spelling or @usage(other) == before.usage(other) }
+}
+
+// The maps differ at most in the order that their entries and spellings happen to be stored in.
+internal spec fn SpellMap.remembers_same_as(self, other: SpellMap<V>) -> Bool {
+  @steps == other.steps
+    and @display == other.display
+    and @next_use == other.next_use
+    and every spelling: Text {
+      identical(@get(spelling), other.get(spelling)) and @usage(spelling) == other.usage(spelling)
+    }
 }
 
 // The map displays its keys, and numbers its next use, as the snapshot says.

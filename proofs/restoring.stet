@@ -1,4 +1,5 @@
-// Lemmas that relate the list of all of a snapshot's spellings to those of each entry.
+// Lemmas that restate what's known of a snapshot's lists for the entries that they hold, or the
+// other way around.
 
 part of restoring
 
@@ -23,6 +24,69 @@ proof fn undamaged_entries_are_sound<V: Owned>(
   }
 }
 
+pub proof fn sound_entries_are_undamaged<V: Owned>(
+  listed: [SavedEntry<V>],
+  entries: Entries<V>,
+  uses: Int,
+) {
+  require lists_entries(listed, entries), share_no_spelling(entries)
+  require were_used_before(entries, uses), have_own_uses(entries)
+  require 0 <= uses, listed.sum(saved => sum_of_counts(saved.spellings)) <= uses
+  claim every saved in listed { saved.spellings.size > 0 }
+  claim are_undamaged(listed.flat_map(saved => saved.spellings), uses)
+
+  prove every saved in listed { are_all_apart(saved.spellings) }
+  prove every one in listed {
+    every other in listed {
+      one.form == other.form or are_apart_from(one.spellings, other.spellings)
+    }
+  }
+
+  prove are_apart_by_entry(listed)
+  prove every saved in listed {
+    every spelling in saved.spellings {
+      spelling.count >= 1 and 0 <= spelling.first_use <= spelling.latest_use < uses
+    }
+  }
+
+  flattened_are_apart(listed)
+  flattened_has_each(listed)
+  flattened_total(listed)
+}
+
+// Entries that have been saved and loaded again are still filed by the steps that they were.
+pub proof fn reloaded_entries_fit<V: Owned>(
+  listed: [SavedEntry<V>],
+  before: Entries<V>,
+  after: Entries<V>,
+  steps: [Step],
+) {
+  require lists_entries(listed, before), lists_entries(listed, after), are_filed_by(before, steps)
+  claim are_filed_by(after, steps) and are_grouped_by(after, steps)
+  claim hold_the_same(before, after)
+}
+
+// Entries that were filed by the steps already keep their forms.
+pub proof fn refiled_entries_stay<V: Owned>(before: Entries<V>, after: Entries<V>, steps: [Step]) {
+  require differ_only_in_forms(before, after),
+    are_filed_by(before, steps),
+    are_filed_by(after, steps)
+  claim every form: Text { identical(after.get(form), before.get(form)) }
+
+  prove every form, entry in before { form == normalize(steps, entry.history.key_at(0)) }
+  prove every form, entry in after { form == normalize(steps, entry.history.key_at(0)) }
+}
+
+spec fn hold_the_same<V: Owned>(one: Entries<V>, other: Entries<V>) -> Bool {
+  every form: Text {
+    one.has(form) == other.has(form)
+      and if one.get(form) is some(was) and other.get(form) is some(now) {
+        identical(was.value, now.value)
+          and every spelling: Text { was.history.get(spelling) == now.history.get(spelling) }
+      }
+  }
+}
+
 proof fn flattened_has_each<V: Owned>(listed: [SavedEntry<V>]) {
   claim every spelling: SavedSpelling {
     listed.flat_map(saved => saved.spellings).has(spelling)
@@ -31,8 +95,8 @@ proof fn flattened_has_each<V: Owned>(listed: [SavedEntry<V>]) {
 }
 
 proof fn flattened_total<V: Owned>(listed: [SavedEntry<V>]) {
-  claim listed.flat_map(saved => saved.spellings).sum(spelling => spelling.count)
-    == listed.sum(saved => saved.spellings.sum(spelling => spelling.count))
+  claim sum_of_counts(listed.flat_map(saved => saved.spellings))
+    == listed.sum(saved => sum_of_counts(saved.spellings))
 
   if listed.last() is some(last) {
     earlier = listed[..listed.size - 1]
