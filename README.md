@@ -203,18 +203,28 @@ Saving a million spellings as JSON and restoring them took about two seconds. Pl
 - `apply` succeeds exactly when all the merges are settled and the plan shows what a new one with its divisions would, apart from the values and totals of undivided splits. It checks that on every call, and a refusal changes nothing.
 - `replan` keeps a division exactly when its split is unchanged, and a choice exactly when its merge is, with the divisions that were kept.
 
+**Saving and restoring**
+- A snapshot has the map's steps, display and number of uses. It lists each entry and spelling exactly once, oldest first, with its own form, value, count and use numbers.
+- Every snapshot that you take is undamaged and restores without a plan, whatever you did to the map before. The new map has the same steps, display and number of uses, and every spelling has the same value, count and use numbers.
+- Restoring, planning and replanning refuse a snapshot as damaged exactly when it has one of the faults above.
+- `restore` accepts an undamaged snapshot exactly when its steps would neither merge nor split its entries. The map then has just the saved entries, under today's forms.
+- A snapshot's `plan` and `replan` keep the rules for a map's, and `restore_with` accepts an undamaged snapshot on the same terms as `apply`. Each spelling ends with its saved value unless you settled its merge or divided its split, and then with the value that you chose. None is forgotten or made up, and each keeps its count and its use numbers.
+- All the rules for a map hold for a restored one, whatever snapshot it came from.
+- A snapshot of Ints reads back from JSON as it was written.
+
 **The package never panics,** and has no unproved guards, so code under `must not panic` can call it.
 
 ### Where the proofs stop
-- The rules above are proved for maps of Int, and those about `plan`, `keep`, `divide` and `apply` for F64 too, where `==` can't tell 0.0 from -0.0. They cover calls that return.
-- `apply` and `replan` compare values with `==`. So for other types, a value that a merge or a division discards may only be `==` to the one that you were shown.
-- The package can still run out of memory. A map also stops that way once it has recorded 2^63 - 1 uses, so `stet needs` lists the opt-out `out_of_memory`.
+- The rules above are proved for maps of Int, and those about a map's `plan`, `keep`, `divide`, `apply`, `snapshot`, `restore` and `restore_with` for F64 too, where `==` can't tell 0.0 from -0.0. They cover calls that return.
+- `apply`, `restore_with` and `replan` compare values with `==`. So for other types, a value that a merge or a division discards may only be `==` to the one that you were shown.
+- The package can still run out of memory. A full map also stops that way if you record another use, so `stet needs` lists the opt-out `out_of_memory`.
 - Your own code can still panic, as a sum that overflows in your `settle_with` function would.
 - A function that's passed to `settle_with` is stood in for by two, in proved.stet. One gives any answer for any candidates, and the other gives any answer at any turn. One that's passed to `divide_with` is only stood in for by the first kind.
 
 ### What's only tested
 - How `normalize` runs the steps, and what each does to text. The proofs go by whatever it returns.
 - That `divide_with` asks just once about each undivided split, and in order.
-- The order in which a plan lists things, which refusal you get, and the wording of messages.
+- The order in which a plan lists things, which `Refusal` you get, which fault a `Damage` names, and the wording of messages.
+- The names in the JSON form, and JSON for values other than Int.
 
-normalization.tests tries the steps for spaces, punctuation, case and accents on all of Unicode. tests/model.tests compares the package with a slow model, and tests/sessions.tests does so for any order of settling, dividing, editing and replanning. test/large.stet tries it at size. test/as_a_user.sh adds it to a new project, and there runs the examples above and maps of other types.
+normalization.tests tries the steps for spaces, punctuation, case and accents on all of Unicode. tests/model.tests compares the package with a slow model, and tests/sessions.tests does so for any order of settling, dividing, editing and replanning. Both save and restore the map along the way, and tests/snapshot_model.tests tries edited and arbitrary snapshots. test/large.stet and test/large_snapshots.stet try it at size. test/as_a_user.sh adds it to a new project, and there runs the examples above and maps of other types.
