@@ -72,7 +72,7 @@ fn check_use_numbers(spellings: [SavedSpelling], uses: Int) fails Damage {
 
   var owners = Map<Int, Str>()
   for at, spelling in spellings {
-    invariant have_good_use_numbers(spellings[..at], uses)
+    // The numbers that have owners are just those of the spellings so far.
     invariant every done in spellings[..at] {
       owners.has(done.first_use) and owners.has(done.latest_use)
     }

@@ -31,6 +31,7 @@ internal fn list_moves<V: Owned>(entries: Entries<V>, steps: [Step]) -> List<Mov
         and source.history.has(move.spelling)
     }
 
+    // Each count is either in a move or still to come.
     invariant moves.sum(move => move.usage.count)
         + _rest.entry_list().sum(left => total_of(left.value.history))
       == total_count(entries)

@@ -71,6 +71,7 @@ pub fn refile<V: Owned + Copy>(entries: Entries<V>, steps: [Step]) -> Entries<V>
 
   var refiled: Entries<V> = Map()
   for _, entry in entries {
+    // The entries so far have been refiled as they were, each under a form of its own.
     invariant are_filed_by(refiled, steps)
     invariant total_count(refiled) + _rest.entry_list().sum(left => total_of(left.value.history))
       == total_count(entries)

@@ -71,6 +71,7 @@ pub fn save_entries<V: Owned + Copy>(entries: Entries<V>) -> List<SavedEntry<V>>
     (history.first_use(entry.history), saved)
   })
 
+  // There's one pair for each entry, and sorting only changes their order.
   prove dated.all_distinct(pair => pair.1.form)
   prove dated.sum(pair => sum_of_counts(pair.1.spellings)) == total_count(entries)
   dated.sort_by_int(((first_use, _)) => first_use)

@@ -35,7 +35,6 @@ pub proof fn sound_entries_are_undamaged<V: Owned>(
   claim every saved in listed { saved.spellings.size > 0 }
   claim are_undamaged(listed.flat_map(saved => saved.spellings), uses)
 
-  prove every saved in listed { are_all_apart(saved.spellings) }
   prove every one in listed {
     every other in listed {
       one.form == other.form or are_apart_from(one.spellings, other.spellings)
@@ -50,7 +49,6 @@ pub proof fn sound_entries_are_undamaged<V: Owned>(
   }
 
   flattened_are_apart(listed)
-  flattened_has_each(listed)
   flattened_total(listed)
 }
 
@@ -74,7 +72,6 @@ pub proof fn refiled_entries_stay<V: Owned>(before: Entries<V>, after: Entries<V
   claim every form: Text { identical(after.get(form), before.get(form)) }
 
   prove every form, entry in before { form == normalize(steps, entry.history.key_at(0)) }
-  prove every form, entry in after { form == normalize(steps, entry.history.key_at(0)) }
 }
 
 spec fn hold_the_same<V: Owned>(one: Entries<V>, other: Entries<V>) -> Bool {
@@ -101,8 +98,6 @@ proof fn flattened_total<V: Owned>(listed: [SavedEntry<V>]) {
   if listed.last() is some(last) {
     earlier = listed[..listed.size - 1]
     flattened_total(earlier)
-    prove listed.flat_map(saved => saved.spellings)
-      == earlier.flat_map(saved => saved.spellings) + last.spellings
   }
 }
 
@@ -112,20 +107,9 @@ proof fn flattened_are_apart<V: Owned>(listed: [SavedEntry<V>]) {
   if listed.last() is some(last) {
     earlier = listed[..listed.size - 1]
     flattened_are_apart(earlier)
-    prove listed.flat_map(saved => saved.spellings)
-      == earlier.flat_map(saved => saved.spellings) + last.spellings
-    joined_are_apart(earlier.flat_map(saved => saved.spellings), last.spellings)
     prove are_apart_from(last.spellings, earlier.flat_map(saved => saved.spellings))
       == every saved in earlier { are_apart_from(last.spellings, saved.spellings) }
   }
-}
-
-proof fn joined_are_apart(front: [SavedSpelling], back: [SavedSpelling]) {
-  claim are_all_apart(front + back)
-    == (are_all_apart(front) and are_all_apart(back) and are_apart_from(back, front))
-
-  prove every at, spelling in front { (front + back)[at] == spelling }
-  prove every at, spelling in back { (front + back)[front.size + at] == spelling }
 }
 
 spec fn are_apart_by_entry<V: Owned>(listed: [SavedEntry<V>]) -> Bool {
