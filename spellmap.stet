@@ -45,6 +45,7 @@ pub type SpellMap<V: Owned> {
 }
   claim are_filed_by(@entries, @steps)
   claim were_used_before(@entries, @next_use)
+  // Without these two, a map's own snapshot could be refused as damaged.
   claim have_own_uses(@entries)
   claim 0 <= @next_use and total_count(@entries) <= @next_use
 
@@ -320,10 +321,12 @@ pub fn SpellMap.restore_with<V: Owned + Copy + Equal>(
     succeeds == is_ready(plan, current)
   }
 
+  // Each saved spelling has the value that it's due, and the merges showed all that joined them.
   claim if succeeds and load_entries(snapshot) returns saved {
     keeps_values(saved, result.entries, plan)
       and invents_nothing(saved, result.entries)
       and plans.lists_joiners(plan.merges, saved, plan.steps)
+      and plans.lists_no_strangers(plan.merges, saved)
   }
 
   claim if succeeds { result.steps == plan.steps and result.goes_on_from(snapshot) }
