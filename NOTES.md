@@ -1,7 +1,8 @@
 # Notes
 
 ## Open questions
-None.
+The owner hasn't said. Each says what the package does today.
+- **May a correction change a spelling's normalized form, as from "Pyhton" to "Python"?** Only if it's the entry's one spelling and no other entry has the new form. The entry then moves to that form, and the old text no longer reaches it. Any other such correction would break rule 1, so it's refused. The other way is to merge or split the entries, which would need the user to settle or divide their values.
 
 ## Rules that must always hold
 1. Two spellings reach the same entry exactly when their normalized forms are equal.
@@ -16,6 +17,8 @@ None.
 10. No snapshot, however damaged, makes restoring or planning panic, or gives me a map that breaks one of these rules.
 11. Restoring never merges or splits entries, or discards a value, except by a plan that I have approved.
 12. Later releases go on reading the JSON form that README.md gives.
+13. A correction changes no entry's value, and the counts in my map add up to the same as before.
+14. A correction that's refused changes nothing.
 
 ## Other rules
 The owner has decided these:
@@ -26,6 +29,7 @@ The owner has decided these:
 - The one opt-out stays. It's `out_of_memory`, for when a map's count of uses is full.
 - A part that joins a merge with a value that doesn't equal itself is refused. `divide` takes the value, and the plan is then `:incomparable` until the split is divided another way.
 - Plans aren't saved, and the package touches no files.
+- A corrected text counts as a spelling that I supplied, though a correction isn't a use.
 
 These are the package's own:
 - If several spellings are the most frequent, the one that was seen first is displayed.
@@ -40,3 +44,5 @@ These are the package's own:
 - `divide_with` stops at the first answer that has the wrong number of values, and asks about no more splits.
 - `:incomparable` names a merge by its new form, and a divided split by its current form, or its saved form in a snapshot.
 - If a snapshot has several faults, which of them is reported may depend on the order of its lists.
+- Correcting a text to itself is refused like any other correction if the text isn't a recorded spelling.
+- A correction that would both merge and split entries is refused as `:would_merge`.
