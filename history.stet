@@ -48,6 +48,26 @@ pub fn record(edit history: History, spelling: Str, use_number: Int) {
   usage.latest_use = use_number
 }
 
+// Hands a spelling's uses to the corrected text, which keeps any that it has already.
+pub fn correct(edit history: History, spelling: Str, corrected: Str) {
+  require history.has(spelling)
+
+  if corrected == spelling { return }
+
+  // The new text goes in first, since a history can't be empty.
+  usage = history[spelling]
+  history[corrected] = if history.get(corrected) is some(own) { usage.plus(own) } else { usage }
+  history.swap_remove(spelling)
+}
+
+fn Usage.plus(self, other: Usage) -> Usage {
+  Usage {
+    count: add_uses(@count, other.count),
+    first_use: min(@first_use, other.first_use),
+    latest_use: max(@latest_use, other.latest_use),
+  }
+}
+
 pub fn one_more(uses: Int) -> Int { add_uses(uses, 1) }
 
 // Adds counts of uses. A map that has numbered 2^63 - 1 of them is full, and stops as a full List

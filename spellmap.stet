@@ -7,6 +7,7 @@ pub module
 must not panic
 
 import ./applying { carry_out, invents_nothing, is_ready, keeps_values }
+import ./correcting { correct_spelling }
 import ./damage { is_undamaged }
 import ./entries { Entries, Entry, are_filed_by, have_own_uses, total_count, were_used_before }
 import ./history { Usage }
@@ -18,6 +19,7 @@ import ./snapshots { are_oldest_first, lists_entries, save_entries }
 pub type Step = normalization.Step
 pub type Display = history.Display
 pub type Spelling = history.Spelling
+pub type Uncorrectable = correcting.Uncorrectable
 pub type Plan<V: Owned> = plans.Plan<V>
 pub type Candidate<V: Owned> = plans.Candidate<V>
 pub type Choice<V: Owned> = plans.Choice<V>
@@ -162,6 +164,12 @@ pub fn SpellMap.remove(edit self, spelling: Str) -> ignorable V? {
 
   entry = try @entries.swap_remove(@form_of(spelling))
   take entry.value
+}
+
+// Replaces a recorded spelling with the text that it should have been, which takes over its uses.
+// It never merges or splits entries.
+pub fn SpellMap.correct(edit self, spelling: Str, corrected: Str) fails Uncorrectable {
+  correct_spelling(edit @entries, @steps, spelling, corrected)
 }
 
 // Returns the key to display for the entry that a spelling reaches.
