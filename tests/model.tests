@@ -1,7 +1,7 @@
 // Compares the package with a slow model that shares none of its code.
 import spellmap { Display, SpellMap }
 import ./helpers { listing, tally, through_json }
-import ./slow_map { Model, Rule, Word }
+import ./slow_map { Model, Rule, Word, correct_both }
 
 // A switch to another rule settles each merge by adding up its values. A restart saves and restores
 // the map, which the model doesn't notice.
@@ -10,6 +10,7 @@ type Action =
   | add_one(Word)
   | record_use(Word)
   | remove(Word)
+  | correct(Word, Word)
   | switch(Rule)
   | restart
 
@@ -33,6 +34,7 @@ test "a map agrees with the model" (rule: Rule, actions: List<Action>) {
         expect map.remove(word.text) == model.get(word.text)
         model.remove(word.text)
       }
+      :correct(word, corrected) => correct_both(edit map, edit model, word, corrected)
       :switch(next) => switch(edit map, edit model, next)
       :restart => map = through_json(map)
     }
@@ -51,6 +53,25 @@ test "every switch between two rules agrees with the model, with every word in u
 
   switch(edit map, edit model, each_rule())
   expect_agreement(edit map, model)
+}
+
+test "every correction agrees with the model, whichever words are in use" (
+  rule: Rule,
+  words: List<Word>,
+) {
+  var map = SpellMap<u8>.new(rule.steps()), model = Model<u8> { rule }
+  for word in words {
+    map.put(word.text, u8(Int(word)))
+    model.put(word.text, u8(Int(word)))
+  }
+
+  for word in Word.all {
+    for corrected in Word.all {
+      var new_map = copy map, new_model = copy model
+      correct_both(edit new_map, edit new_model, word, corrected)
+      expect new_map.snapshot() == new_model.snapshot(:first)
+    }
+  }
 }
 
 test "adding up the candidates keeps the total of a tally, if nothing splits" (

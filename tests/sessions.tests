@@ -4,7 +4,7 @@ import spellmap {
   Choice, Damage, NoSuchMerge, NoSuchSplit, Plan, Refusal, SpellMap, WrongValueCount,
 }
 import ./helpers { Customer }
-import ./slow_map { Model, Rule, Word }
+import ./slow_map { Model, Rule, Word, correct_both }
 
 // The model of a plan is the map as it was seen, and what the user has decided since.
 data Draft {
@@ -110,6 +110,7 @@ type Action =
   | edit_email(Word)
   | record_use(Word)
   | remove(Word)
+  | correct(Word, Word)
   | keep(Word)
   | settle(Word, Id)
   | keep_in_each_merge(Bool)
@@ -158,6 +159,7 @@ fn Session.act(edit self, action: Action, email: Str) {
       @map.remove(word.text)
       @model.remove(word.text)
     }
+    :correct(word, corrected) => correct_both(edit @map, edit @model, word, corrected)
     :keep(word) => @keep(word.text)
     :settle(word, id) => {
       form = @draft.next.form(word.text)

@@ -1,5 +1,5 @@
 // A slow model of a map. It has no entries, only a log of uses and a value for each spelling.
-import spellmap { Display, SavedEntry, SavedSpelling, Snapshot, Step }
+import spellmap { Display, SavedEntry, SavedSpelling, Snapshot, SpellMap, Step, Uncorrectable }
 
 // There are few words, so that generated actions often meet.
 pub table Word   | text: Str {
@@ -68,6 +68,43 @@ pub fn Model.remove(edit self, spelling: Str) {
   @log.retain(used => not removed.has(used))
   for edit used in @numbered {
     if used is some(text) and removed.has(text) { used = none }
+  }
+}
+
+// Why a correction is refused, if it is. It may not change which spellings share an entry.
+pub fn Model.refusal(self, spelling: Str, corrected: Str) -> Uncorrectable? {
+  if not @log.has(spelling) { return :not_recorded(spelling) }
+  before = @spellings(spelling).filter(used => used != spelling)
+  after = @spellings(corrected).filter(used => used != spelling)
+  if not after.all(used => before.has(used)) { return :would_merge(corrected) }
+  if after != before { return :would_split(corrected) }
+  none
+}
+
+// It's as if the corrected text had been typed all along.
+pub fn Model.correct(edit self, spelling: Str, corrected: Str) {
+  @values[corrected] = @values[spelling]
+  for edit used in @log {
+    if used == spelling { used = corrected }
+  }
+
+  for edit used in @numbered {
+    if used == spelling { used = corrected }
+  }
+}
+
+// Makes a correction in both, or expects the map to refuse it for the model's reason.
+pub fn correct_both<V: Owned + Copy>(
+  edit map: SpellMap<V>,
+  edit model: Model<V>,
+  word: Word,
+  corrected: Word,
+) {
+  if model.refusal(word.text, corrected.text) is some(refusal) {
+    expect map.correct(word.text, corrected.text) fails refusal
+  } else {
+    map.correct(word.text, corrected.text)
+    model.correct(word.text, corrected.text)
   }
 }
 
