@@ -51,13 +51,25 @@ pub fn record(edit history: History, spelling: Str, use_number: Int) {
 // Hands a spelling's uses to the corrected text, which keeps any that it has already.
 pub fn correct(edit history: History, spelling: Str, corrected: Str) {
   require history.has(spelling)
+  claim if corrected == spelling {
+    identical(history, old history)
+  } else {
+    is_corrected(old history, history, spelling, corrected)
+  }
+
+  claim total_of(history) == total_of(old history)
 
   if corrected == spelling { return }
 
-  // The new text goes in first, since a history can't be empty.
   usage = history[spelling]
-  history[corrected] = if history.get(corrected) is some(own) { usage.plus(own) } else { usage }
-  history.swap_remove(spelling)
+
+  // A history can't be empty, even for a moment.
+  if history.size == 1 {
+    history = only(corrected, usage)
+  } else {
+    history.swap_remove(spelling)
+    history[corrected] = if history.get(corrected) is some(own) { usage.plus(own) } else { usage }
+  }
 }
 
 fn Usage.plus(self, other: Usage) -> Usage {
@@ -143,6 +155,28 @@ pub spec fn is_listing_of(listed: [Spelling], history: History) -> Bool {
     and every at in 1..listed.size {
       history[listed[at - 1].text].first_use <= history[listed[at].text].first_use
     }
+}
+
+// The corrected text has replaced the spelling, and the others are as they were.
+pub spec fn is_corrected(before: History, after: History, spelling: Str, corrected: Str) -> Bool {
+  before.get(spelling) is some(replaced)
+    and not after.has(spelling)
+    and after.get(corrected) is some(now)
+    and takes_over(now, replaced, before.get(corrected))
+    and every other: Text {
+      other == spelling or other == corrected or after.get(other) == before.get(other)
+    }
+}
+
+// A corrected text has the uses of the spelling that it replaced, along with any of its own.
+pub spec fn takes_over(now: Usage, replaced: Usage, own: Usage?) -> Bool {
+  if own is some(was) {
+    now.count == replaced.count + was.count
+      and now.first_use == min(replaced.first_use, was.first_use)
+      and now.latest_use == max(replaced.latest_use, was.latest_use)
+  } else {
+    now == replaced
+  }
 }
 
 pub spec fn share_no_use(one: Usage, other: Usage) -> Bool {

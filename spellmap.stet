@@ -7,7 +7,7 @@ pub module
 must not panic
 
 import ./applying { carry_out, invents_nothing, is_ready, keeps_values }
-import ./correcting { correct_spelling }
+import ./correcting { correct_spelling, would_regroup }
 import ./damage { is_undamaged }
 import ./entries { Entries, Entry, are_filed_by, have_own_uses, total_count, were_used_before }
 import ./history { Usage }
@@ -169,6 +169,35 @@ pub fn SpellMap.remove(edit self, spelling: Str) -> ignorable V? {
 // Replaces a recorded spelling with the text that it should have been, which takes over its uses.
 // It never merges or splits entries.
 pub fn SpellMap.correct(edit self, spelling: Str, corrected: Str) fails Uncorrectable {
+  spec replaced = (old self).usage(spelling)
+
+  // Any recorded spelling can be corrected, unless that would change which others share its entry.
+  claim fails == (replaced is none or would_regroup(old @entries, @steps, spelling, corrected))
+
+  claim if fails or corrected == spelling { identical(self, old self) }
+  claim @steps == old @steps and @display == old @display and @next_use == old @next_use
+
+  // No value changes, and no entry or count is lost or made up.
+  claim @size() == (old self).size() and total_count(@entries) == total_count(old @entries)
+  claim if succeeds { identical(@get(corrected), (old self).get(spelling)) }
+  claim every other: Text {
+    if other != spelling and (old self).usage(other) is not none {
+      identical(@get(other), (old self).get(other))
+    }
+  }
+
+  // The new text takes over the old one's uses, and no other spelling's change.
+  claim if succeeds and corrected != spelling {
+    @usage(spelling) is none
+      and @usage(corrected) is some(now)
+      and replaced is some(was)
+      and history.takes_over(now, was, (old self).usage(corrected))
+  }
+
+  claim every other: Text {
+    other == spelling or other == corrected or @usage(other) == (old self).usage(other)
+  }
+
   correct_spelling(edit @entries, @steps, spelling, corrected)
 }
 
