@@ -31,10 +31,11 @@ demo/main.stet is a longer example, which prints its plans.
 | `key(spelling)` | Returns the entry's displayed key. |
 | `spellings(spelling)` | Returns the `text` and `count` of each of the entry's spellings, oldest first. |
 | `remove(spelling)` | Removes the entry with all its spellings, and returns its value. |
+| `correct(spelling, corrected)` | Replaces a spelling that was typed badly, and keeps its history. See [Correcting a spelling](#correcting-a-spelling). |
 | `items()`, `size()` | Return each entry's `key` and `value`, oldest first, and the number of entries. |
 | `form_of(spelling)` | Returns the normalized form. `normalize(steps, spelling)` does that without a map. |
 
-Storing and looking up go by hash, and `key` looks through one entry's spellings. Planning and applying each visit every spelling, which took under two seconds in all for half a million. `keep` and `divide` look through the merges that they affect, so if thousands of splits join one merge, use `divide_with`, which looks through it once.
+Storing, looking up and correcting go by hash, and `key` looks through one entry's spellings. Planning and applying each visit every spelling, which took under two seconds in all for half a million. `keep` and `divide` look through the merges that they affect, so if thousands of splits join one merge, use `divide_with`, which looks through it once.
 
 ## Steps
 Each runs once, in the order given, so put `:trim` after any step that can leave a space at an end.
@@ -144,7 +145,7 @@ A snapshot is plain data that you can read, edit or build. `Snapshot`, `SavedEnt
 
 It's a saved type (`stet doc SCHEMAS`), so a program that writes or reads it runs `stet accept` before a release, and a value whose type has a `version` is written with it.
 
-**A map is full at 2^63 - 1 uses,** which is 9223372036854775807. A snapshot with that many restores as a full map. You can read it, remove from it, apply plans and save it, but recording another use stops the program as out of memory. So look at `uses` first if you don't trust a snapshot.
+**A map is full at 2^63 - 1 uses,** which is 9223372036854775807. A snapshot with that many restores as a full map. You can read it, remove from it, correct it, apply plans and save it, but recording another use stops the program as out of memory. So look at `uses` first if you don't trust a snapshot.
 
 ### When a snapshot is refused
 Damage is reported first. A `Damage` gives one of the snapshot's faults, and there are no others than these:
@@ -180,6 +181,38 @@ fn main() {
 }
 ```
 Saving a million spellings as JSON and restoring them took about two seconds. Planning and restoring with a plan took about five.
+
+## Correcting a spelling
+Give `map.correct` the exact text that was recorded, and the text that it should have been:
+```stet
+import local/spellmap { SpellMap }
+
+fn main() {
+  var tags = SpellMap<Int>.new([:trim, :fold_case])
+  for typed in ["jAVASCRIPT", "Rust", "javascript"] { tags.get_or_insert(typed, 0) += 1 }
+
+  tags.correct("jAVASCRIPT", "JavaScript")
+  tags.correct("RUST", "rust") catch e { Console.print("{e}") }  // "RUST" isn't a recorded spelling
+
+  for tag in tags.items() { Console.print("{tag.key}: {tag.value}") }  // JavaScript: 2, Rust: 1
+}
+```
+- The new text takes the old one's place, with its count and its first and latest uses. Using the old text again starts a new count.
+- If the entry already has the new text, the two become one spelling. Their counts add up, and it has the earlier first use and the later latest use. Correcting a spelling to itself changes nothing.
+- The entry keeps its value, which can be of any type, and its place among the items. Its key is chosen from the corrected spellings.
+- A correction isn't a use, so it works on a full map. Like any other change, it makes a plan stale if it alters the merges or splits.
+
+**A correction never merges or splits entries.** So the new text has to have the old one's normalized form, unless it replaces an entry's only spelling and no other entry has its form. Correcting "Pyhton" to "Python" then moves the entry to the new form, and "Pyhton" no longer reaches it. If the entry has other spellings, such as "pyhton", first correct them to "Pyhton".
+
+A correction that's refused changes nothing, and fails with the first `Uncorrectable` that applies:
+
+| Reason | What's wrong |
+|-|-|
+| `:not_recorded(spelling)` | The old text isn't a recorded spelling, even if it reaches an entry. |
+| `:would_merge(corrected)` | The new text reaches another entry. |
+| `:would_split(corrected)` | The new text doesn't have the form of the entry's other spellings. |
+
+Correcting a million spellings took about a second, whether they were in a million entries or in one.
 
 ## What's proved
 **Storing and looking up**
@@ -227,4 +260,4 @@ Saving a million spellings as JSON and restoring them took about two seconds. Pl
 - The order in which a plan lists things, which `Refusal` you get, which fault a `Damage` names, and the wording of messages.
 - The names in the JSON form, and JSON for values other than Int.
 
-normalization.tests tries the steps for spaces, punctuation, case and accents on all of Unicode. tests/model.tests compares the package with a slow model, and tests/sessions.tests does so for any order of settling, dividing, editing and replanning. Both save and restore the map along the way, and tests/snapshot_model.tests tries edited and arbitrary snapshots. test/large.stet and test/large_snapshots.stet try it at size. test/as_a_user.sh adds it to a new project, and there runs the examples above and maps of other types.
+normalization.tests tries the steps for spaces, punctuation, case and accents on all of Unicode. tests/model.tests compares the package with a slow model, and tests/sessions.tests does so for any order of settling, dividing, editing and replanning. Both correct spellings and save and restore the map along the way, and tests/snapshot_model.tests tries edited and arbitrary snapshots. test/large.stet, test/large_snapshots.stet and test/large_corrections.stet try it at size. test/as_a_user.sh adds it to a new project, and there runs the examples above and maps of other types.

@@ -47,6 +47,11 @@ grep -q '"uses":9223372036854775807' tags.json
 if stet run > "$work/report" 2>&1; then exit 1; fi
 grep -q "out of memory" "$work/report"
 
+example 5 > src/main.stet
+expect_output "\"RUST\" isn't a recorded spelling
+JavaScript: 2
+Rust: 1"
+
 example 4 > src/main.stet
 expect_output "Tea: 7"
 
@@ -107,8 +112,20 @@ fn restores<V: Owned + Copy + Equal>(first: V, second: V) -> Bool {
     and SpellMap.restore_with(snapshot, snapshot.replan(plan)).get("a") == second
 }
 
+fn corrects<V: Owned + Copy + Equal>(first: V, second: V) -> Bool {
+  var map = SpellMap<V>.new([:fold_case])
+  map.put("a", first)
+  map.put("A", second)
+  map.correct("a", "A")
+  map.correct("A", "b")
+  map.items().map(item => item.key == "b" and item.value == second) == [true]
+}
+
 fn works<V: Owned + Copy + Equal>(first: V, second: V) -> Bool {
-  keeps_the_second(first, second) and divides(first, second) and restores(first, second)
+  keeps_the_second(first, second)
+    and divides(first, second)
+    and restores(first, second)
+    and corrects(first, second)
 }
 
 // This isn't generic, since std's own guards for a record's JSON are only proved for a known type.
