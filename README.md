@@ -245,6 +245,12 @@ Correcting a million spellings took about a second, whether they were in a milli
 - All the rules for a map hold for a restored one, whatever snapshot it came from.
 - A snapshot of Ints reads back from JSON as it was written.
 
+**Correcting a spelling**
+- `correct` succeeds exactly when the old text is a recorded spelling, and every other recorded spelling has the form of both texts or of neither. A refusal changes nothing, and nor does correcting a spelling to itself.
+- The new text reaches the value that the old one did, and every other recorded spelling keeps its value. The steps, the display, the number of entries, the number of uses and the total of the counts stay the same.
+- The old text is no longer recorded, and the new one has its count and its first and latest uses. If it was recorded already, it has the sum of the counts, the earlier first use and the later latest use. No other spelling's count or use numbers change.
+- All the rules for a map hold for a corrected one.
+
 **The package never panics,** and has no unproved guards, so code under `must not panic` can call it.
 
 ### Where the proofs stop
@@ -257,7 +263,8 @@ Correcting a million spellings took about a second, whether they were in a milli
 ### What's only tested
 - How `normalize` runs the steps, and what each does to text. The proofs go by whatever it returns.
 - That `divide_with` asks just once about each undivided split, and in order.
-- The order in which a plan lists things, which `Refusal` you get, which fault a `Damage` names, and the wording of messages.
+- The order in which a plan lists things, which `Refusal` or `Uncorrectable` you get, which fault a `Damage` names, and the wording of messages.
+- That correcting a full map doesn't stop the program.
 - The names in the JSON form, and JSON for values other than Int.
 
 normalization.tests tries the steps for spaces, punctuation, case and accents on all of Unicode. tests/model.tests compares the package with a slow model, and tests/sessions.tests does so for any order of settling, dividing, editing and replanning. Both correct spellings and save and restore the map along the way, and tests/snapshot_model.tests tries edited and arbitrary snapshots. test/large.stet, test/large_snapshots.stet and test/large_corrections.stet try it at size. test/as_a_user.sh adds it to a new project, and there runs the examples above and maps of other types.
