@@ -19,10 +19,8 @@ proof fn regrouping_shows_in_forms<V: Owned>(
       == (to != from and (entries.has(to) or own.history.size > 1))
   }
 
-  if entries.get(to) is some(joined) { prove normalize(steps, joined.history.key_at(0)) == to }
   if entries.get(from) is some(own) and own.history.size > 1 {
     prove own.history.key_at(0) != spelling or own.history.key_at(1) != spelling
-    prove any other, _ in own.history { other != spelling }
   }
 }
 
