@@ -227,44 +227,47 @@ Correcting a million spellings took about a second, whether they were in a milli
 
 **Changing the normalization**
 - A plan has a merge or a split for exactly the forms where one would happen.
-- A merge has exactly one candidate for each entry that would join it, and no others. Each has that entry's value, or the one that you gave its part, and lists just those of its spellings that would join, once each.
+- A merge has exactly one candidate for each entry that would join it, and no others. Each lists just those of the entry's spellings that would join, once each. It has the entry's value, unless you've divided that entry.
 - A split has its entry's value, and exactly one part for each new form of its spellings. Each lists just the spellings that would get that form, once each, with the total of their counts.
 - `settle` and `keep` settle just the merge that you name. `settle_with` asks your function once about each unsettled merge, and settles it with the answer. It never settles one that you skip, or replaces an earlier choice. None of them changes the plan's steps, merges, splits or divisions.
 - `divide` succeeds exactly when the split is in the plan and you give one value for each part. It records those values, and leaves the other divisions alone. `divide_with` does the same with your function's answer for each undivided split that it doesn't skip.
-- Both unsettle just the merges that those parts join, and the candidates there then show your values. If either fails, the plan is as it was.
-- After `apply`, a recorded spelling that's in no merge has the value that you gave its part, or else exactly the one that it had just before. A merge has the value that you gave it, or exactly the one that the kept spelling would have had without the merge. No spelling is forgotten or made up, and each keeps its count and its age.
-- `apply` succeeds exactly when all the merges are settled and the plan shows what a new one with its divisions would, apart from the values and totals of undivided splits. It checks that on every call, and a refusal changes nothing.
-- `replan` keeps a division exactly when its split is unchanged, and a choice exactly when its merge is, with the divisions that were kept.
+- Dividing unsettles just the merges that the divided parts join. If it fails, the plan is as it was.
+- After `apply`, every recorded spelling has exactly the value that it had just before, unless you settled its merge or divided its split. A merge has the value that you gave it, or exactly the one that the kept spelling would have had without the merge.
+- `apply` forgets no spelling and makes none up. Each keeps its count and its use numbers.
+- On every call, `apply` checks your plan against a new one with the same steps and divisions. It succeeds exactly when they match and all the merges are settled. The values and totals of undivided splits needn't match. A refusal changes nothing.
+- `replan` keeps a division exactly when its split is unchanged. With those divisions in place, it keeps your choice for a merge exactly when that merge is unchanged.
 
 **Saving and restoring**
 - A snapshot has the map's steps, display and number of uses. It lists each entry and spelling exactly once, oldest first, with its own form, value, count and use numbers.
 - Every snapshot that you take is undamaged and restores without a plan, whatever you did to the map before. The new map has the same steps, display and number of uses, and every spelling has the same value, count and use numbers.
 - Restoring, planning and replanning refuse a snapshot as damaged exactly when it has one of the faults above.
 - `restore` accepts an undamaged snapshot exactly when its steps would neither merge nor split its entries. The map then has just the saved entries, under today's forms.
-- A snapshot's `plan` and `replan` keep the rules for a map's, and `restore_with` accepts an undamaged snapshot on the same terms as `apply`. Each spelling ends with its saved value unless you settled its merge or divided its split, and then with the value that you chose. None is forgotten or made up, and each keeps its count and its use numbers.
+- A snapshot's `plan` and `replan` keep the rules for a map's, and `restore_with` accepts an undamaged snapshot on the same terms as `apply`. It keeps the saved values, spellings, counts and use numbers just as `apply` keeps a map's.
 - All the rules for a map hold for a restored one, whatever snapshot it came from.
 - A snapshot of Ints reads back from JSON as it was written.
 
 **Correcting a spelling**
-- `correct` succeeds exactly when the old text is a recorded spelling, and every other recorded spelling has the form of both texts or of neither. A refusal changes nothing, and nor does correcting a spelling to itself.
+- `correct` is refused exactly when the old text isn't a recorded spelling, or the correction would merge or split entries. A refusal changes nothing, and nor does correcting a spelling to itself.
 - The new text reaches the value that the old one did, and every other recorded spelling keeps its value. The steps, the display, the number of entries, the number of uses and the total of the counts stay the same.
 - The old text is no longer recorded, and the new one has its count and its first and latest uses. If it was recorded already, it has the sum of the counts, the earlier first use and the later latest use. No other spelling's count or use numbers change.
 - All the rules for a map hold for a corrected one.
 
-**The package never panics,** and has no unproved guards, so code under `must not panic` can call it.
+**The package never panics,** and has no unproved guards, so code under `must not panic` can call it. But it stops the program if it runs out of memory, or if you record a use in a full map. That's why `stet needs` lists the opt-out `out_of_memory`.
 
 ### Where the proofs stop
 - The rules above are proved for maps of Int, and those about a map's `plan`, `keep`, `divide`, `apply`, `snapshot`, `restore` and `restore_with` for F64 too, where `==` can't tell 0.0 from -0.0. They cover calls that return.
 - `apply`, `restore_with` and `replan` compare values with `==`. So for other types, a value that a merge or a division discards may only be `==` to the one that you were shown.
-- The package can still run out of memory. A full map also stops that way if you record another use, so `stet needs` lists the opt-out `out_of_memory`.
 - Your own code can still panic, as a sum that overflows in your `settle_with` function would.
 - A function that's passed to `settle_with` is stood in for by two, in proved.stet. One gives any answer for any candidates, and the other gives any answer at any turn. One that's passed to `divide_with` is only stood in for by the first kind.
 
 ### What's only tested
 - How `normalize` runs the steps, and what each does to text. The proofs go by whatever it returns.
+- That each part of a divided split gets the value that you gave it, as a merge's candidate and after `apply` or `restore_with`. It's only proved that the plan records your values.
+- That a plan isn't refused as stale when the map hasn't changed.
+- That each use adds exactly 1 to the map's number of uses, and that `remove` and `apply` leave that number alone.
 - That `divide_with` asks just once about each undivided split, and in order.
 - The order in which a plan lists things, which `Refusal` or `Uncorrectable` you get, which fault a `Damage` names, and the wording of messages.
-- That correcting a full map doesn't stop the program.
+- That planning, applying and correcting don't stop the program when the map is full.
 - The names in the JSON form, and JSON for values other than Int.
 
 normalization.tests tries the steps for spaces, punctuation, case and accents on all of Unicode. tests/model.tests compares the package with a slow model, and tests/sessions.tests does so for any order of settling, dividing, editing and replanning. Both correct spellings and save and restore the map along the way, and tests/snapshot_model.tests tries edited and arbitrary snapshots. test/large.stet, test/large_snapshots.stet and test/large_corrections.stet try it at size. test/as_a_user.sh adds it to a new project, and there runs the examples above and maps of other types.
