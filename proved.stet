@@ -124,6 +124,22 @@ pub fn apply_for_ints(edit map: SpellMap<Int>, plan: Plan<Int>) {
   proof plans.equal_plan_describes(plan, current, entries)
 }
 
+// Replanning never turns a split that was divided into one whose value is copied, whatever happens
+// to the map before or after.
+pub fn replan_and_apply(
+  edit map: SpellMap<Int>,
+  seen: SpellMap<Int>,
+  earlier: Plan<Int>,
+) -> Plan<Int> {
+  claim if succeeds {
+    every form, _ in earlier.divided { result.divided.has(form) or not result.splits.has(form) }
+  }
+
+  plan = seen.replan(earlier)
+  map.apply(plan)
+  plan
+}
+
 // Every snapshot that's taken restores, to a map that remembers just what the original does.
 fn save_and_restore<V: Owned + Copy>(map: SpellMap<V>) -> SpellMap<V> {
   claim succeeds and result.remembers_same_as(map)

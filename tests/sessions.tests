@@ -12,6 +12,8 @@ data Draft {
   next: Rule,
   divided: Map<Text, List<Customer>> = Map(),
   settled: Map<Text, Choice<Customer>> = Map(),
+  // The forms that the user has divided at some time, and that have had a split ever since.
+  ever_divided: Set<Text> = Set(),
 }
 
 // The form, the spellings and the total of each part of an entry. One part is no split.
@@ -54,13 +56,19 @@ fn Draft.merge_forms(self) -> List<Text> {
 
 fn Draft.unsettled(self) -> List<Text> { @merge_forms().filter(form => not @settled.has(form)) }
 
+fn Draft.waiting(self) -> List<Text> {
+  @split_forms().filter(form => @ever_divided.has(form) and not @divided.has(form))
+}
+
 fn Draft.divide(edit self, form: Str, values: [Customer]) {
+  @ever_divided.add(form)
   @divided[form] = values
   for (new_form, _, _) in @parts(form) { @settled.swap_remove(new_form) }
 }
 
 fn Draft.replanned(self, now: Model<Customer>) -> Draft {
   var later = Draft { seen: now, next: @next }
+  later.ever_divided = @ever_divided.intersection(Set.of(later.split_forms()))
   for form, values in @divided {
     if later.parts(form) == @parts(form) and later.split_value(form) == @split_value(form) {
       later.divided[form] = values
@@ -234,6 +242,8 @@ fn Session.apply(
 ) {
   if @draft.is_stale(@model) {
     expect approve(edit @map, @plan) fails :stale
+  } else if not @draft.waiting().is_empty() {
+    expect approve(edit @map, @plan) fails _
   } else if not @draft.unsettled().is_empty() {
     expect approve(edit @map, @plan) fails :unsettled(_)
   } else {
@@ -273,6 +283,10 @@ fn play(rule: Rule, next: Rule, actions: [Action]) {
   var session = Session(rule, next)
   ending: [Action; 4] = [:apply(rule), :replan, :keep_in_each_merge(false), :apply(rule)]
   for turn, action in actions + ending { session.act(action, "turn {turn}") }
+  if not session.draft.waiting().is_empty() {
+    mending: [Action; 3] = [:divide_the_rest(0), :keep_in_each_merge(false), :apply(rule)]
+    for action in mending { session.act(action, "at last") }
+  }
 }
 
 test "a plan agrees with the model, in whatever order it's worked on" (
