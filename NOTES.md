@@ -3,6 +3,7 @@
 ## Open questions
 The owner hasn't said. Each says what the package does today.
 - **May a correction change a spelling's normalized form, as from "Pyhton" to "Python"?** Only if it's the entry's one spelling and no other entry has the new form. The entry then moves to that form, and the old text no longer reaches it. Any other such correction would break rule 1, so it's refused. The other way is to merge or split the entries, which would need the user to settle or divide their values.
+- **Should a split wait if its entry's form has changed since it was divided?** It doesn't, since a split is known by its form. Say that I divide a split, and then apply another plan, or restore a snapshot with outdated forms, so that the entry gets a new form. Replanning finds no split at the old form, and takes the one at the new form for one that I never divided, so its value is copied. The other way is to follow the split by its spellings.
 
 ## Rules that must always hold
 1. Two spellings reach the same entry exactly when their normalized forms are equal.
@@ -19,6 +20,7 @@ The owner hasn't said. Each says what the package does today.
 12. Later releases go on reading the JSON form that README.md gives.
 13. A correction changes no entry's value, and the counts in my map add up to the same as before.
 14. A correction that's refused changes nothing.
+15. A split that loses its division in replanning is never applied until I have divided it again.
 
 ## Other rules
 The owner has decided these:

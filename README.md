@@ -64,6 +64,7 @@ You may also divide a split. **If you don't, every part gets a copy of the value
 - `plan.divide(form, values)` gives one value to each part, in the plan's order, and replaces any earlier division. It fails with `NoSuchSplit` or `WrongValueCount`, and then changes nothing.
 - `plan.divide_with(decide)` asks your function about each undivided split, with its value and its parts. It returns their values, or none to skip it. If any answer has the wrong number, the call fails and changes nothing.
 - `plan.divided` maps the form of each divided split to its values, each under its part's form.
+- `plan.waiting()` lists the forms of the splits that you have to divide again, in the plan's order. A fresh plan has none.
 
 This divides a tally:
 ```stet
@@ -83,10 +84,13 @@ fn main() {
 ```
 If a part joins a merge, its candidate shows the value that you gave it, and `keep` keeps that. So dividing a split unsettles the merges that its parts join, and it saves work to divide first.
 
-`map.apply(plan)` approves the plan. It needs values that can be copied and compared with `==`. It may fail with a `Refusal`:
-- `:unsettled(forms)` lists the merges that you haven't settled.
-- `:stale` means that the map has changed in a way that alters the merges or splits. A split's value and totals only count once you've divided it, and other changes are fine. `map.replan(plan)` returns a new plan, with your divisions and choices for the splits and merges that haven't changed.
+`map.apply(plan)` approves the plan. It needs values that can be copied and compared with `==`. It may fail with the first `Refusal` that applies:
 - `:incomparable(form)` means that a value in that merge, or the value of that divided split, doesn't equal itself, as a NaN doesn't. Replace it in the map first, or divide again if you gave it to a part.
+- `:stale` means that the map has changed in a way that alters the merges or splits. A split's value and totals only count once you've divided it, and other changes are fine. `map.replan(plan)` returns a new plan, with your divisions and choices for the splits and merges that haven't changed.
+- `:waiting(forms)` lists the splits that you have to divide again.
+- `:unsettled(forms)` lists the merges that you haven't settled.
+
+**If replanning drops a division, and there's still a split at that form, the split waits.** It goes on waiting until you divide it, or a replan finds no split there. Otherwise it counts as undivided, so `divide_with` asks about it, and leaves it waiting if you skip it. If you do want copies, give them as the values.
 
 **A value that you give stands even over a later edit that `==` can't see,** such as a new order in a Set, or a change to a field that your own `equals` ignores. That edit doesn't make the plan stale, so `apply` overwrites it. This goes for a division, and for `settle_with` even if your function returns a candidate's value. Use `keep` to have the value as it is when you apply the plan.
 
@@ -234,8 +238,9 @@ Correcting a million spellings took about a second, whether they were in a milli
 - Dividing unsettles just the merges that the divided parts join. If it fails, the plan is as it was.
 - After `apply`, every recorded spelling has exactly the value that it had just before, unless you settled its merge or divided its split. A merge has the value that you gave it, or exactly the one that the kept spelling would have had without the merge.
 - `apply` forgets no spelling and makes none up. Each keeps its count and its use numbers.
-- On every call, `apply` checks your plan against a new one with the same steps and divisions. It succeeds exactly when they match and all the merges are settled. The values and totals of undivided splits needn't match. A refusal changes nothing.
+- On every call, `apply` checks your plan against a new one with the same steps and divisions. It succeeds exactly when they match, no split waits and all the merges are settled. The values and totals of undivided splits needn't match. A refusal changes nothing.
 - `replan` keeps a division exactly when its split is unchanged. With those divisions in place, it keeps your choice for a merge exactly when that merge is unchanged.
+- After `replan`, a split waits exactly when it's undivided and its form was divided or waiting before. It only stops waiting when you divide it, or a replan finds no split there. `waiting` lists each such form once, and a fresh plan has none.
 
 **Saving and restoring**
 - A snapshot has the map's steps, display and number of uses. It lists each entry and spelling exactly once, oldest first, with its own form, value, count and use numbers.

@@ -14,6 +14,8 @@ pub type Refusal =
   // A value in the merge or the divided split with this form doesn't equal itself, as a NaN
   // doesn't. So there's no telling whether it's still the value that the user saw.
   | incomparable(Text)
+  // The splits with these forms lost their divisions in replanning, and have to be divided again.
+  | waiting(List<Text>)
 
 Refusal is Shown {
   fn text(self) -> Text {
@@ -22,6 +24,7 @@ Refusal is Shown {
       :unsettled(forms) =>
         "the plan has {forms.size.with_noun("unsettled merge", "unsettled merges")}"
       :incomparable(form) => "a value in the merge or split for \"{form}\" doesn't equal itself"
+      :waiting(forms) => "the plan has {forms.size.with_noun("split", "splits")} to divide again"
     }
   }
 }
@@ -31,7 +34,7 @@ internal fn carry_out<V: Owned + Copy + Equal>(plan: Plan<V>, entries: Entries<V
     fails Refusal {
   proved require share_no_spelling(entries)
   claim if refresh_plan(entries, plan) returns current { succeeds == is_ready(plan, current) }
-  claim if succeeds { are_filed_by(result, plan.steps) }
+  claim if succeeds { plan.has_none_waiting() and are_filed_by(result, plan.steps) }
   claim if succeeds { keeps_values(entries, result, plan) }
   claim if succeeds { invents_nothing(entries, result) }
   claim if succeeds { total_count(result) == total_count(entries) }
@@ -59,6 +62,9 @@ internal fn carry_out<V: Owned + Copy + Equal>(plan: Plan<V>, entries: Entries<V
   }
 
   proof plans.equal_merges_list_joiners(plan.merges, current, entries)
+
+  waiting = plan.waiting()
+  if not waiting.is_empty() { fail :waiting(waiting) }
 
   unsettled = plan.unsettled()
   if not unsettled.is_empty() { fail :unsettled(unsettled) }
@@ -132,12 +138,13 @@ fn own_value<V: Owned>(move: Move<V>, divided: Divisions<V>) -> read V {
 
 // The claims above are written in terms of these definitions.
 
-// The plan shows what a new one would, but for the values and totals of undivided splits, and all
-// its merges are settled.
+// The plan shows what a new one would, but for the values and totals of undivided splits. None
+// of its splits waits, and all its merges are settled.
 pub spec fn is_ready<V: Owned + Equal>(plan: Plan<V>, current: Plan<V>) -> Bool {
   current.merges == plan.merges
     and plans.are_split_alike(current.splits, plan.splits)
     and (every form, _ in plan.divided { current.splits.get(form) == plan.splits.get(form) })
+    and plan.has_none_waiting()
     and every form, _ in plan.merges { plan.settled.has(form) }
 }
 

@@ -100,6 +100,16 @@ pub fn Plan.divide_with<V: Owned + Copy>(edit self, decide: fn(V, [Part]) -> Lis
   @add_divisions(divisions)
 }
 
+// Returns the forms of the splits that have to be divided again, since replanning dropped their
+// divisions.
+pub fn Plan.waiting(self) -> List<Text> {
+  claim every form: Text { result.has(form) == @waiting_forms.has(form) }
+  claim result.is_empty() == @has_none_waiting()
+  claim result.all_distinct(form => form)
+
+  @splits.keys().filter(form => @waiting_forms.has(form))
+}
+
 // Pairs each part's form with its value.
 fn share_out<V: Owned>(form: Str, parts: [Part], take values: List<V>) -> Map<Text, V>
     fails WrongValueCount {
@@ -150,6 +160,7 @@ fn Plan.add_divisions<V: Owned + Copy>(edit self, divisions: Divisions<V>) {
   unsettle(edit @settled, joined)
   show_shares(edit @merges, joined, origins, divisions)
   put_divisions(edit @divided, divisions)
+  stop_waiting(edit @waiting_forms, divisions)
 
   // The candidates have the same spellings, so each one that was kept is still in its merge.
   prove list_same_spellings(@merges, before.merges)
@@ -157,6 +168,12 @@ fn Plan.add_divisions<V: Owned + Copy>(edit self, divisions: Divisions<V>) {
     every spelling: Text {
       if lists(was, spelling) { lists(@merges[form], spelling) }
     }
+  }
+
+  // The lemma below takes the plan, so its own claims have to hold again first.
+  prove every form, choice in @settled {
+    @merges.get(form) is some(candidates)
+      and if choice is :kept(spelling) { lists(candidates, spelling) }
   }
 
   prove every entries: Entries<V> {
@@ -206,6 +223,21 @@ fn put_divisions<V: Owned + Copy>(edit divided: Divisions<V>, divisions: Divisio
     }
 
     divided[form] = shares
+  }
+}
+
+fn stop_waiting<V: Owned>(edit waiting: Set<Text>, divisions: Divisions<V>) {
+  claim every form: Text {
+    waiting.has(form) == ((old waiting).has(form) and not divisions.has(form))
+  }
+
+  for form, _ in divisions {
+    invariant every other: Text {
+      waiting.has(other)
+        == ((old waiting).has(other) and (_rest.has(other) or not divisions.has(other)))
+    }
+
+    waiting.swap_remove(form)
   }
 }
 
@@ -313,6 +345,20 @@ pub spec fn keeps_divisions<V: Owned + Equal>(earlier: Plan<V>, later: Plan<V>) 
   }
 }
 
+// A split waits if it was divided or waiting before, and is undivided now. Nothing else does.
+pub spec fn awaits_lost_divisions<V: Owned>(earlier: Plan<V>, later: Plan<V>) -> Bool {
+  every form: Text {
+    later.waiting_forms.has(form)
+      == ((earlier.divided.has(form) or earlier.waiting_forms.has(form))
+        and later.splits.has(form)
+        and not later.divided.has(form))
+  }
+}
+
+internal spec fn Plan.has_none_waiting(self) -> Bool {
+  every form: Text { not @waiting_forms.has(form) }
+}
+
 // The division gives each part the value in its position, or there's neither a division nor values.
 pub spec fn is_division<V: Owned>(
   division: Map<Text, V>?,
@@ -329,11 +375,14 @@ pub spec fn is_division<V: Owned>(
 }
 
 // The plan has the same steps, splits and spellings as before. Its candidates show its divisions,
-// so it still describes any map that it did.
+// so it still describes any map that it did. A split only stops waiting by being divided.
 spec fn Plan.is_revision_of(self, before: Plan<V>) -> Bool {
   @steps == before.steps
     and identical(@splits, before.splits)
     and list_same_spellings(@merges, before.merges)
+    and (every form: Text {
+      @waiting_forms.has(form) == (before.waiting_forms.has(form) and not @divided.has(form))
+    })
     and every entries: Entries<V> {
       if share_no_spelling(entries) and describes(before, entries) { describes(self, entries) }
     }

@@ -42,6 +42,8 @@ pub type Plan<V: Owned> {
   // The user's choice for each merge so far.
   pub readonly settled: Map<Text, Choice<V>>,
   pub readonly divided: Divisions<V>,
+  // The splits that lost their divisions in replanning, and haven't been divided since.
+  waiting_forms: Set<Text>,
 }
   claim every form, choice in @settled {
     @merges.get(form) is some(candidates)
@@ -49,6 +51,10 @@ pub type Plan<V: Owned> {
   }
   claim have_distinct_parts(@splits)
   claim are_divisions_of(@divided, @splits)
+  claim every form in @waiting_forms { @splits.has(form) and not @divided.has(form) }
+
+// Without this, the private field would stop users from comparing plans.
+Plan is Equal
 
 // The plan has no merge with this form or spelling.
 pub data NoSuchMerge { name: Text }
@@ -61,6 +67,7 @@ internal fn make_plan<V: Owned + Copy>(entries: Entries<V>, steps: [Step]) -> Pl
   proved require share_no_spelling(entries)
   claim result.steps == steps and result.settled.is_empty() and result.divided.is_empty()
   claim describes(result, entries) and shows_stakes(result.splits, entries)
+  claim result.has_none_waiting()
 
   moves = list_moves(entries, steps)
 
@@ -73,7 +80,7 @@ internal fn make_plan<V: Owned + Copy>(entries: Entries<V>, steps: [Step]) -> Pl
   prove every form: Text { part_at(moves, form) == would_split(entries, steps, form) }
   splits = find_splits(moves)
   proof splits_show_parts(splits, moves, entries, steps)
-  Plan { steps, merges, splits, settled: Map(), divided: Map() }
+  Plan { steps, merges, splits, settled: Map(), divided: Map(), waiting_forms: Set() }
 }
 
 // Makes a new plan for the same steps, with the divisions of those splits that haven't changed.
@@ -92,16 +99,22 @@ internal fn refresh_plan<V: Owned + Copy + Equal>(
   plan
 }
 
-// Refreshes a plan, and then keeps the choices for those merges that haven't changed.
+// Refreshes a plan, and then keeps the choices for those merges that haven't changed. A split that
+// has lost its division waits for another.
 internal fn remake_plan<V: Owned + Copy + Equal>(entries: Entries<V>, earlier: Plan<V>) -> Plan<V> {
   proved require share_no_spelling(entries)
   claim result.steps == earlier.steps and describes(result, entries)
   claim shows_stakes(result.splits, entries)
   claim keeps_divisions(earlier, result) and keeps_choices(earlier, result)
+  claim awaits_lost_divisions(earlier, result)
 
   plan = refresh_plan(entries, earlier)
   settled = earlier.settled.filter((form, _) => plan.merges.get(form) == earlier.merges.get(form))
-  Plan { ..plan, settled }
+  waiting = plan.splits.keys().filter(form => {
+    earlier.waiting_forms.has(form) or (earlier.divided.has(form) and not plan.divided.has(form))
+  })
+
+  Plan { ..plan, settled, waiting_forms: Set.of(waiting) }
 }
 
 // Settles the merge that has this form, by choosing the merged entry's value. It replaces any
@@ -370,6 +383,7 @@ spec fn Plan.shows_same_as(self, other: Plan<V>) -> Bool {
     and identical(@merges, other.merges)
     and identical(@splits, other.splits)
     and identical(@divided, other.divided)
+    and identical(@waiting_forms, other.waiting_forms)
 }
 
 // The choice is to give this value, or there's neither.

@@ -30,7 +30,10 @@ pub Snapshot<V: Owned + Json> is Json { is_saved = true }
 pub fn Snapshot.plan<V: Owned + Copy>(self, steps: [Step]) -> Plan<V> fails Damage {
   claim succeeds == is_undamaged(self)
   claim if succeeds {
-    result.steps == steps and result.settled.is_empty() and result.divided.is_empty()
+    result.steps == steps
+      and result.settled.is_empty()
+      and result.divided.is_empty()
+      and result.has_none_waiting()
   }
 
   claim if succeeds and load_entries(self) returns saved {
@@ -47,6 +50,7 @@ pub fn Snapshot.replan<V: Owned + Copy + Equal>(self, earlier: Plan<V>) -> Plan<
     result.steps == earlier.steps
       and plans.keeps_divisions(earlier, result)
       and plans.keeps_choices(earlier, result)
+      and plans.awaits_lost_divisions(earlier, result)
   }
 
   claim if succeeds and load_entries(self) returns saved {

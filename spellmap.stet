@@ -269,27 +269,29 @@ pub fn SpellMap.items(self) -> List<Item<V>> {
 pub fn SpellMap.plan<V: Owned + Copy>(self, steps: [Step]) -> Plan<V> {
   claim result.steps == steps and result.settled.is_empty() and result.divided.is_empty()
   claim describes(result, @entries) and plans.shows_stakes(result.splits, @entries)
+  claim result.has_none_waiting()
 
   make_plan(@entries, steps)
 }
 
 // Brings a stale plan up to date. It keeps the divisions and choices of the splits and merges that
-// haven't changed.
+// haven't changed. A split that loses its division waits to be divided again.
 pub fn SpellMap.replan<V: Owned + Copy + Equal>(self, earlier: Plan<V>) -> Plan<V> {
   claim result.steps == earlier.steps and describes(result, @entries)
   claim plans.shows_stakes(result.splits, @entries)
   claim plans.keeps_divisions(earlier, result) and keeps_choices(earlier, result)
+  claim plans.awaits_lost_divisions(earlier, result)
 
   remake_plan(@entries, earlier)
 }
 
 // Approves a plan, and switches to its steps. Each part of an undivided split gets a copy of the
-// value.
+// value, but the plan is refused if that split is waiting.
 pub fn SpellMap.apply<V: Owned + Copy + Equal>(edit self, plan: Plan<V>) fails Refusal {
   claim if refresh_plan(old @entries, plan) returns current { succeeds == is_ready(plan, current) }
 
   claim if fails { identical(self, old self) } else { @display == old @display }
-  claim if succeeds { @steps == plan.steps }
+  claim if succeeds { plan.has_none_waiting() and @steps == plan.steps }
   claim if succeeds { keeps_values(old @entries, @entries, plan) }
 
   // A spelling that the user kept is one of the map's, so its merge has a value to end with.
@@ -366,7 +368,9 @@ pub fn SpellMap.restore_with<V: Owned + Copy + Equal>(
       and plans.lists_no_strangers(plan.merges, saved)
   }
 
-  claim if succeeds { result.steps == plan.steps and result.goes_on_from(snapshot) }
+  claim if succeeds {
+    plan.has_none_waiting() and result.steps == plan.steps and result.goes_on_from(snapshot)
+  }
 
   entries = carry_out(plan, load_entries(snapshot))
   SpellMap { steps: plan.steps, display: snapshot.display, entries, next_use: snapshot.uses }

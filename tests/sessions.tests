@@ -243,7 +243,7 @@ fn Session.apply(
   if @draft.is_stale(@model) {
     expect approve(edit @map, @plan) fails :stale
   } else if not @draft.waiting().is_empty() {
-    expect approve(edit @map, @plan) fails _
+    expect approve(edit @map, @plan) fails :waiting(forms) and forms == @draft.waiting()
   } else if not @draft.unsettled().is_empty() {
     expect approve(edit @map, @plan) fails :unsettled(_)
   } else {
@@ -271,6 +271,7 @@ fn Session.expect_agreement(self) {
     expect split.parts.map(part => (part.form, part.spellings, part.total)) == @draft.parts(form)
   }
 
+  expect @plan.waiting() == @draft.waiting()
   expect @plan.settled == @draft.settled and @plan.divided.size == @draft.divided.size
   for form, values in @draft.divided {
     expect @plan.divided[form].map((new_form, value) => (new_form, value.fields()))
