@@ -1,0 +1,55 @@
+#!/bin/sh
+# Releases programs that rely on a proved rule, and so have to prove some of the package's claims
+# again. slow/releasing.sh does that for every call, and for other types of value.
+set -eu
+
+package=$PWD
+work=$(mktemp -d)
+trap 'rm -rf "$work"' EXIT
+
+quietly() {
+  stet "$@" > "$work/report" 2>&1 || { cat "$work/report"; exit 1; }
+}
+
+# Releases the program on standard input, which has to print "Go".
+release() {
+  cat > src/main.stet
+  quietly release
+  [ "$(out/main)" = "Go" ]
+}
+
+quietly new "$work/user" tool empty
+cd "$work/user"
+quietly add "$package" local/spellmap
+
+for call in 'correct("Go", "GO")' 'apply(tags.plan([:fold_case]))'; do
+  release <<END
+must not panic
+
+import local/spellmap { SpellMap }
+
+fn main() {
+  var tags = SpellMap<Int>.new([])
+  tags.put("Go", 1)
+  Console.print(tags.key("Go") else panic("it was just put"))
+  tags.$call
+}
+END
+done
+
+release <<'END'
+import local/spellmap { SpellMap }
+
+fn store(edit tags: SpellMap<Int>, typed: Str) {
+  claim tags.has(typed)
+
+  tags.put(typed, 1)
+}
+
+fn main() {
+  var tags = SpellMap<Int>.new([])
+  store(edit tags, "Go")
+  tags.apply(tags.plan([:fold_case]))
+  for tag in tags.items() { Console.print(tag.key) }
+}
+END
