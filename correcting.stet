@@ -30,13 +30,16 @@ internal fn correct_spelling<V: Owned>(
   spelling: Str,
   corrected: Str,
 ) fails Uncorrectable {
-  proved require are_filed_by(entries, steps), have_own_uses(entries)
+  // As a `proved require`, this would stop a user's proof that a lookup can't panic.
+  spec is_sound = are_filed_by(old entries, steps) and have_own_uses(old entries)
   spec from = normalize(steps, spelling)
   spec to = normalize(steps, corrected)
-  claim succeeds
-    == ((old entries).get(from) is some(was)
-      and was.history.has(spelling)
-      and not would_regroup(old entries, steps, spelling, corrected))
+  claim if is_sound {
+    succeeds
+      == ((old entries).get(from) is some(was)
+        and was.history.has(spelling)
+        and not would_regroup(old entries, steps, spelling, corrected))
+  }
 
   claim if fails or corrected == spelling { identical(entries, old entries) }
   claim if succeeds and corrected != spelling {
@@ -44,9 +47,12 @@ internal fn correct_spelling<V: Owned>(
   }
 
   claim entries.size == (old entries).size and total_count(entries) == total_count(old entries)
-  claim have_own_uses(entries)
+  claim if is_sound { have_own_uses(entries) }
 
-  proof regrouping_shows_in_forms(entries, steps, spelling, corrected)
+  proof if is_sound {
+    regrouping_shows_in_forms(entries, steps, spelling, corrected)
+  }
+
   form = normalize(steps, spelling)
   new_form = normalize(steps, corrected)
   is_taken = entries.has(new_form)
@@ -62,7 +68,9 @@ internal fn correct_spelling<V: Owned>(
 
   history.correct(edit entry.history, spelling, corrected)
   if new_form != form and entries.swap_remove(form) is some(moved) { entries[new_form] = moved }
-  proof correction_keeps_own_uses(old entries, entries, from, to, spelling, corrected)
+  proof if is_sound {
+    correction_keeps_own_uses(old entries, entries, from, to, spelling, corrected)
+  }
 }
 
 // The claims above are written in terms of these definitions.
