@@ -29,15 +29,14 @@ Refusal is Shown {
   }
 }
 
-// Returns the entries that the plan leads to.
-internal fn carry_out<V: Owned + Copy + Equal>(plan: Plan<V>, entries: Entries<V>) -> Entries<V>
-    fails Refusal {
+// Refuses a plan unless it shows what would happen to these entries, and leaves nothing to decide.
+internal fn check_plan<V: Owned + Copy + Equal>(plan: Plan<V>, entries: Entries<V>) fails Refusal {
   proved require share_no_spelling(entries)
   claim if refresh_plan(entries, plan) returns current { succeeds == is_ready(plan, current) }
-  claim if succeeds { plan.has_none_waiting() and are_filed_by(result, plan.steps) }
-  claim if succeeds { keeps_values(entries, result, plan) }
-  claim if succeeds { invents_nothing(entries, result) }
-  claim if succeeds { total_count(result) == total_count(entries) }
+  claim if succeeds {
+    plan.has_none_waiting() and plans.settles_merges(plan, entries)
+  }
+
   claim if succeeds { plans.lists_joiners(plan.merges, entries, plan.steps) }
   claim if succeeds { plans.lists_no_strangers(plan.merges, entries) }
 
@@ -68,9 +67,19 @@ internal fn carry_out<V: Owned + Copy + Equal>(plan: Plan<V>, entries: Entries<V
 
   unsettled = plan.unsettled()
   if not unsettled.is_empty() { fail :unsettled(unsettled) }
+}
+
+// Returns the entries that a checked plan leads to. They keep a map's own claims whatever the plan,
+// so a user's release can prove those without knowing what == does to its values.
+internal fn carry_out<V: Owned + Copy>(plan: Plan<V>, entries: Entries<V>) -> Entries<V> {
+  claim are_filed_by(result, plan.steps) and invents_nothing(entries, result)
+  claim if share_no_spelling(entries) { total_count(result) == total_count(entries) }
+  claim if share_no_spelling(entries) and plans.settles_merges(plan, entries) {
+    keeps_values(entries, result, plan)
+  }
 
   moves = list_moves(entries, plan.steps)
-  proof plans.only_merges_meet(current, moves, entries)
+  proof if plans.settles_merges(plan, entries) { plans.only_merges_meet(plan, moves, entries) }
   regroup(moves, plan.settled, plan.divided)
 }
 
@@ -79,24 +88,22 @@ fn regroup<V: Owned + Copy>(
   settled: Map<Text, Choice<V>>,
   divided: Divisions<V>,
 ) -> Entries<V> {
-  proved require moves.all_distinct(move => move.spelling)
-  proved require every one in moves {
-    every other in moves {
-      if one.new_form == other.new_form {
-        settled.has(one.new_form)
-          or (one.old_form == other.old_form and identical(one.value, other.value))
-      }
+  spec are_distinct = moves.all_distinct(move => move.spelling)
+  spec is_settled = are_distinct and plans.meet_only_where_settled(moves, settled)
+
+  claim every move in moves {
+    result.get(move.new_form) is some(entry) and entry.history.has(move.spelling)
+  }
+
+  claim if is_settled {
+    every move in moves {
+      result.get(move.new_form) is some(entry)
+        and is_due(entry.value, settled.get(move.new_form), move.spelling, own_value(move, divided))
     }
   }
 
-  claim every move in moves {
-    result.get(move.new_form) is some(entry)
-      and entry.history.has(move.spelling)
-      and is_due(entry.value, settled.get(move.new_form), move.spelling, own_value(move, divided))
-  }
-
   claim every form, entry in result { comes_from(entry.history, form, moves) }
-  claim total_count(result) == moves.sum(move => move.usage.count)
+  claim if are_distinct { total_count(result) == moves.sum(move => move.usage.count) }
 
   var regrouped: Entries<V> = Map()
   for at, move in moves {
@@ -107,14 +114,16 @@ fn regroup<V: Owned + Copy>(
     // An entry gets its value from the first move to arrive, and that's right for all the others
     // but one whose spelling is kept.
     invariant every turn, other in moves {
-      if regrouped.get(other.new_form) is some(entry) {
+      if is_settled and regrouped.get(other.new_form) is some(entry) {
         is_due(entry.value, settled.get(other.new_form), other.spelling, own_value(other, divided))
           or (turn >= at and settled.get(other.new_form) is some(:kept(_)))
       }
     }
 
     invariant every form, entry in regrouped { comes_from(entry.history, form, moves[..at]) }
-    invariant total_count(regrouped) == moves[..at].sum(done => done.usage.count)
+    invariant if are_distinct {
+      total_count(regrouped) == moves[..at].sum(done => done.usage.count)
+    }
 
     choice = settled.get(move.new_form)
     if edit regrouped.get(move.new_form) is some(entry) {

@@ -16,15 +16,14 @@ pub data Move<V: Owned> {
 // Returns a move for every spelling, oldest first, so that a plan doesn't depend on the order in
 // which the entries happen to be stored.
 internal fn list_moves<V: Owned>(entries: Entries<V>, steps: [Step]) -> List<Move<V>> {
-  proved require share_no_spelling(entries)
   claim are_moves_of(result, entries, steps)
-  claim result.all_distinct(move => move.spelling)
+  claim if share_no_spelling(entries) { result.all_distinct(move => move.spelling) }
   claim result.sum(move => move.usage.count) == total_count(entries)
 
   var moves = List<Move<V>>()
   for old_form, entry in entries {
     // The moves so far are from other entries, so none of this one's spellings will be a repeat.
-    invariant moves.all_distinct(move => move.spelling)
+    invariant if share_no_spelling(entries) { moves.all_distinct(move => move.spelling) }
     invariant every move in moves {
       not _rest.has(move.old_form)
         and entries.get(move.old_form) is some(source)

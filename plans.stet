@@ -371,6 +371,28 @@ pub spec fn keeps_choices<V: Owned + Equal>(earlier: Plan<V>, later: Plan<V>) ->
   }
 }
 
+// The user has settled every merge that these entries would undergo.
+pub spec fn settles_merges<V: Owned>(plan: Plan<V>, entries: Entries<V>) -> Bool {
+  every form: Text {
+    if would_merge(entries, plan.steps, form) { plan.settled.has(form) }
+  }
+}
+
+// Moves from different entries only arrive at a form that has a choice.
+pub spec fn meet_only_where_settled<V: Owned>(
+  moves: [Move<V>],
+  settled: Map<Text, Choice<V>>,
+) -> Bool {
+  every one in moves {
+    every other in moves {
+      if one.new_form == other.new_form {
+        settled.has(one.new_form)
+          or (one.old_form == other.old_form and identical(one.value, other.value))
+      }
+    }
+  }
+}
+
 // The user has settled a merge that showed this spelling.
 pub spec fn Plan.gives_up(self, spelling: Str) -> Bool {
   form = normalize(@steps, spelling)

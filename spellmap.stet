@@ -6,7 +6,7 @@ pub module
 // its own values, and those that go by == aren't true of floats. test/as_a_user.sh checks this.
 must not panic
 
-import ./applying { carry_out, invents_nothing, is_ready, keeps_values }
+import ./applying { carry_out, check_plan, invents_nothing, is_ready, keeps_values }
 import ./correcting { correct_spelling, would_regroup }
 import ./damage { is_undamaged }
 import ./entries { Entries, Entry, are_filed_by, have_own_uses, total_count, were_used_before }
@@ -313,6 +313,15 @@ pub fn SpellMap.apply<V: Owned + Copy + Equal>(edit self, plan: Plan<V>) fails R
   // No spelling is forgotten or made up, and neither is when or how often it was used.
   claim every spelling: Text { @usage(spelling) == (old self).usage(spelling) }
 
+  check_plan(plan, @entries)
+
+  // A spelling that's kept is in one of the merges, and so in one of the entries.
+  prove every _, choice in plan.settled {
+    if choice is :kept(spelling) {
+      any _, entry in @entries { entry.history.has(spelling) }
+    }
+  }
+
   @entries = carry_out(plan, @entries)
   @steps = plan.steps
 
@@ -372,7 +381,9 @@ pub fn SpellMap.restore_with<V: Owned + Copy + Equal>(
     plan.has_none_waiting() and result.steps == plan.steps and result.goes_on_from(snapshot)
   }
 
-  entries = carry_out(plan, load_entries(snapshot))
+  loaded = load_entries(snapshot)
+  check_plan(plan, loaded)
+  entries = carry_out(plan, loaded)
   SpellMap { steps: plan.steps, display: snapshot.display, entries, next_use: snapshot.uses }
 }
 

@@ -107,17 +107,10 @@ proof fn alike_splits_show_parts<V: Owned>(
   claim every form: Text { splits.has(form) == current.has(form) }
 }
 
-// Different entries only arrive at the same form if the plan has a merge there.
+// Different entries only arrive at the same form if the plan has settled a merge there.
 pub proof fn only_merges_meet<V: Owned>(plan: Plan<V>, moves: [Move<V>], entries: Entries<V>) {
-  require describes(plan, entries), are_moves_of(moves, entries, plan.steps)
-  claim every one in moves {
-    every other in moves {
-      if one.new_form == other.new_form {
-        plan.merges.has(one.new_form)
-          or (one.old_form == other.old_form and identical(one.value, other.value))
-      }
-    }
-  }
+  require settles_merges(plan, entries), are_moves_of(moves, entries, plan.steps)
+  claim meet_only_where_settled(moves, plan.settled)
 }
 
 pub proof fn incomparable_merge_differs<V: Owned + Equal>(
