@@ -25,9 +25,12 @@ internal fn list_moves<V: Owned>(entries: Entries<V>, steps: [Step]) -> List<Mov
     // The moves so far are from other entries, so none of this one's spellings will be a repeat.
     invariant if share_no_spelling(entries) { moves.all_distinct(move => move.spelling) }
     invariant every move in moves {
-      not _rest.has(move.old_form)
-        and entries.get(move.old_form) is some(source)
-        and source.history.has(move.spelling)
+      not _rest.has(move.old_form) and is_move_of(move, entries, steps)
+    }
+
+    // Every spelling of those entries has its move.
+    invariant every done, source in entries {
+      _rest.has(done) or every spelling, _ in source.history { has_move(moves, done, spelling) }
     }
 
     // Each count is either in a move or still to come.
@@ -36,7 +39,14 @@ internal fn list_moves<V: Owned>(entries: Entries<V>, steps: [Step]) -> List<Mov
       == total_count(entries)
 
     spec due = moves.sum(move => move.usage.count) + total_of(entry.history)
+    spec earlier = moves
     for spelling, usage in entry.history {
+      // This entry's moves are added after the earlier ones.
+      invariant earlier.is_prefix_of(moves)
+      invariant every done, _ in entry.history {
+        _rest.has(done) or has_move(moves, old_form, done)
+      }
+
       invariant moves.sum(move => move.usage.count)
           + _rest.entry_list().sum(left => left.value.count)
         == due
@@ -44,8 +54,16 @@ internal fn list_moves<V: Owned>(entries: Entries<V>, steps: [Step]) -> List<Mov
       new_form = normalize(steps, spelling)
       moves.push(Move { spelling, usage, value: entry.value, old_form, new_form })
     }
+
+    prove every form: Text {
+      every spelling: Text {
+        if has_move(earlier, form, spelling) { has_move(moves, form, spelling) }
+      }
+    }
   }
 
+  // Sorting only changes their order.
+  prove are_moves_of(moves, entries, steps)
   moves.sort_by_int(move => move.usage.first_use)
   moves
 }
@@ -84,17 +102,20 @@ pub fn by_new_form<V: Owned>(moves: [Move<V>]) -> Map<Text, List<Move<V>>> {
 
 // Every move is that of a stored spelling, and every stored spelling has a move.
 pub spec fn are_moves_of<V: Owned>(moves: [Move<V>], entries: Entries<V>, steps: [Step]) -> Bool {
-  (every move in moves {
-    entries.get(move.old_form) is some(entry)
-      and entry.history.get(move.spelling) == move.usage
-      and identical(move.value, entry.value)
-      and move.new_form == normalize(steps, move.spelling)
-  })
-    and every form, entry in entries {
-      every spelling, _ in entry.history {
-        any move in moves { move.spelling == spelling and move.old_form == form }
-      }
-    }
+  (every move in moves { is_move_of(move, entries, steps) }) and every form, entry in entries {
+    every spelling, _ in entry.history { has_move(moves, form, spelling) }
+  }
+}
+
+spec fn is_move_of<V: Owned>(move: Move<V>, entries: Entries<V>, steps: [Step]) -> Bool {
+  entries.get(move.old_form) is some(entry)
+    and entry.history.get(move.spelling) == move.usage
+    and identical(move.value, entry.value)
+    and move.new_form == normalize(steps, move.spelling)
+}
+
+spec fn has_move<V: Owned>(moves: [Move<V>], form: Str, spelling: Str) -> Bool {
+  any move in moves { move.spelling == spelling and move.old_form == form }
 }
 
 // Unlike has, this finds a move whose value doesn't equal itself.

@@ -257,8 +257,10 @@ fn list_candidates<V: Owned + Copy>(arriving: [Move<V>]) -> List<Candidate<V>> {
   }
 
   // This moves the values, where values() would copy each a second time.
+  spec found = candidates
   var listed = List<Candidate<V>>()
   for (_, candidate) in candidates.into_list() { listed.push(candidate) }
+  proof listed_candidates_arrive(listed, found, arriving, arriving[0].new_form)
   listed
 }
 

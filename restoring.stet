@@ -41,11 +41,19 @@ pub fn load_entries<V: Owned + Copy>(snapshot: Snapshot<V>) -> Entries<V> fails 
     invariant total_count(entries)
       == snapshot.entries[..at].sum(done => sum_of_counts(done.spellings))
 
+    // A form that's taken is damage, and a repeated spelling has already been refused.
+    prove if entries.has(saved.form) { not snapshot.entries.all_distinct(each => each.form) }
+    prove saved.spellings.all_distinct(spelling => spelling.text)
+
     if entries.has(saved.form) { fail :repeated_form(saved.form) }
     history = load_history(saved.spellings) else fail :no_spellings(saved.form)
+    spec before = entries
     entries[saved.form] = Entry { history, value: saved.value }
+    proof lists_one_more(snapshot.entries, at, before, entries)
   }
 
+  // Every entry has been loaded, and no fault was found.
+  prove lists_entries(snapshot.entries, entries) and is_undamaged(snapshot)
   proof flattened_total(snapshot.entries)
   proof undamaged_entries_are_sound(snapshot.entries, entries, snapshot.uses)
   entries

@@ -95,7 +95,35 @@ proof fn origins_are_entries<V: Owned>(
   claim trace_entries(origins, divisions, entries, steps)
 
   prove every spelling, form in origins {
-    entries.get(form) is some(entry) and entry.history.has(spelling)
+    divisions.has(form) and entries.get(form) is some(entry) and entry.history.has(spelling)
+  }
+
+  // Each spelling of a divided entry is in one of its parts, and every part has a value.
+  prove every form, entry in entries {
+    every spelling, _ in entry.history {
+      if divisions.get(form) is some(shares) {
+        origins.has(spelling) and shares.has(normalize(steps, spelling))
+      }
+    }
+  } by {
+    part_holds_spelling(splits, entries, steps, form, spelling)
+  }
+}
+
+proof fn part_holds_spelling<V: Owned>(
+  splits: Splits<V>,
+  entries: Entries<V>,
+  steps: [Step],
+  form: Str,
+  spelling: Str,
+) {
+  require shows_parts(splits, entries, steps)
+  claim if splits.get(form) is some(split)
+      and entries.get(form) is some(entry)
+      and entry.history.has(spelling) {
+    any part in split.parts {
+      part.spellings.has(spelling) and part.form == normalize(steps, spelling)
+    }
   }
 }
 

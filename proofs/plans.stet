@@ -27,6 +27,39 @@ proof fn splits_show_parts<V: Owned>(
   claim have_distinct_parts(splits)
 }
 
+// Candidates that were found under different old forms have no spelling in common.
+proof fn listed_candidates_arrive<V: Owned>(
+  listed: [Candidate<V>],
+  found: Map<Text, Candidate<V>>,
+  moves: [Move<V>],
+  form: Str,
+) {
+  require listed.size == found.size,
+    every at, candidate in listed { identical(candidate, found.value_at(at)) }
+  require moves.all_distinct(move => move.spelling)
+  require every old_form, candidate in found {
+    move_together(candidate.spellings, moves, old_form, form)
+  }
+
+  require every move in moves {
+    if found.get(move.old_form) is some(candidate) { identical(candidate.value, move.value) }
+  }
+
+  claim arrive_as(listed, moves, form)
+
+  prove every at, candidate in listed {
+    move_together(candidate.spellings, moves, found.key_at(at), form)
+  }
+
+  prove every at, candidate in listed {
+    every move in moves {
+      if candidate.spellings.has(move.spelling) { move.old_form == found.key_at(at) }
+    }
+  }
+
+  prove are_disjoint(listed)
+}
+
 proof fn candidates_arrive_as<V: Owned>(
   candidates: [Candidate<V>],
   arriving: [Move<V>],

@@ -22,6 +22,44 @@ proof fn undamaged_entries_are_sound<V: Owned>(
       one.form == other.form or are_apart_from(one.spellings, other.spellings)
     }
   }
+
+  // The use numbers are quicker to compare in one list than entry by entry.
+  listed_uses_are_own(listed.flat_map(saved => saved.spellings), entries, uses)
+}
+
+proof fn listed_uses_are_own<V: Owned>(spellings: [SavedSpelling], entries: Entries<V>, uses: Int) {
+  require are_undamaged(spellings, uses)
+  require every _, entry in entries {
+    every text, usage in entry.history {
+      any spelling in spellings { spelling.text == text and spelling.usage() == usage }
+    }
+  }
+
+  claim were_used_before(entries, uses) and have_own_uses(entries)
+
+  prove every one in spellings {
+    every other in spellings {
+      one.text == other.text or share_no_use(one.usage(), other.usage())
+    }
+  }
+}
+
+proof fn lists_one_more<V: Owned>(
+  listed: [SavedEntry<V>],
+  at: Int,
+  before: Entries<V>,
+  after: Entries<V>,
+) {
+  require 0 <= at < listed.size, lists_entries(listed[..at], before)
+  require not before.has(listed[at].form)
+  require after.get(listed[at].form) is some(entry)
+    and identical(listed[at].value, entry.value)
+    and lists_history(listed[at].spellings, entry.history)
+  require every form: Text {
+    form == listed[at].form or identical(after.get(form), before.get(form))
+  }
+
+  claim lists_entries(listed[..at + 1], after)
 }
 
 pub proof fn sound_entries_are_undamaged<V: Owned>(
