@@ -22,7 +22,10 @@ quietly new "$work/user" tool empty
 cd "$work/user"
 quietly add "$package" local/spellmap
 
-for call in 'correct("Go", "GO")' 'apply(tags.plan([:fold_case]))'; do
+correcting='tags.correct("Go", "GO")'
+applying='tags.apply(tags.plan([:fold_case]))'
+writing='tags.get_or_insert("Rust", 0) = 2; tags.record_use("go")'
+for calls in "$correcting" "$applying" "$applying; $writing"; do
   release <<END
 must not panic
 
@@ -32,7 +35,7 @@ fn main() {
   var tags = SpellMap<Int>.new([])
   tags.put("Go", 1)
   Console.print(tags.key("Go") else panic("it was just put"))
-  tags.$call
+  $calls
 }
 END
 done
