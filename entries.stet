@@ -31,10 +31,9 @@ pub spec fn were_used_before<V: Owned>(entries: Entries<V>, use_number: Int) -> 
   }
 }
 
-// Every spelling has been used, and has use numbers from 0 up that no other spelling has.
+// Every spelling has been used, and has use numbers from 0 up that no other spelling has. This
+// isn't opaque, since a user who changes a value in place has to prove it again, without any steps.
 pub spec fn have_own_uses<V: Owned>(entries: Entries<V>) -> Bool {
-  opaque
-
   every _, entry in entries {
     every spelling, usage in entry.history {
       usage.count >= 1 and usage.first_use >= 0 and every _, other in entries {
