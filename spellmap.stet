@@ -313,6 +313,11 @@ pub fn SpellMap.apply<V: Owned + Copy + Equal>(edit self, plan: Plan<V>) fails R
   // No spelling is forgotten or made up, and neither is when or how often it was used.
   claim every spelling: Text { @usage(spelling) == (old self).usage(spelling) }
 
+  // This follows from that, but a user's proof that a lookup can't panic doesn't find the way.
+  claim every spelling: Text {
+    (old self).usage(spelling) is none or @key(spelling) is not none
+  }
+
   check_plan(plan, @entries)
 
   // A spelling that's kept is in one of the merges, and so in one of the entries.
