@@ -259,6 +259,32 @@ Correcting a million spellings took about a second, whether they were in a milli
 
 **The package never panics,** and has no unproved guards, so code under `must not panic` can call it. But it stops the program if it runs out of memory, or if you record a use in a full map. That's why `stet needs` lists the opt-out `out_of_memory`.
 
+### Relying on a rule
+Your program can rely on these rules, in a claim of its own or to show that it can't panic, as with `tags.key("Go") else panic("it was just put")`. Your release then proves some of the package's claims again, for your type of value. The first time, that takes a minute or two if the program makes plans.
+
+**Keep such a lookup in a short function, and do the same for a write through `get` or `get_or_insert`,** wherever that is in your program. Late in a function that makes many other calls on the map, the prover may give up on either. The release then calls your lookup "unproved", or says that your function doesn't preserve a claim of SpellMap's. Move those lines into a function of their own:
+```stet
+must not panic
+
+import local/spellmap { SpellMap }
+
+fn show_stored(edit tags: SpellMap<Int>, typed: Str) {
+  tags.put(typed, 1)
+  Console.print(tags.key(typed) else panic("it was just put"))
+}
+
+fn reset(edit tags: SpellMap<Int>, typed: Str) { tags.get_or_insert(typed, 0) = 0 }
+
+fn main() {
+  var tags = SpellMap<Int>.new([])
+  show_stored(edit tags, "Go")  // Go
+  tags.apply(tags.plan([:fold_case]))
+  tags.correct("Go", "GO")
+  reset(edit tags, "go")
+}
+```
+A program that makes every call has been released with integers, floats, texts, sets, lists, records and a type with its own `equals`. But that a key is still there after you've applied a plan has only been relied on for the first three, and for sets its proof may not be found. If a proof isn't found, you can still release by not relying on it. Write `must only panic explicitly` in place of `must not panic`, and `tested claim` in place of your own `claim`.
+
 ### Where the proofs stop
 - The rules above are proved for maps of Int, and those about a map's `plan`, `keep`, `divide`, `apply`, `snapshot`, `restore` and `restore_with` for F64 too, where `==` can't tell 0.0 from -0.0. They cover calls that return.
 - `apply`, `restore_with` and `replan` compare values with `==`. So for other types, a value that a merge or a division discards may only be `==` to the one that you were shown.
@@ -275,4 +301,4 @@ Correcting a million spellings took about a second, whether they were in a milli
 - That planning, applying and correcting don't stop the program when the map is full.
 - The names in the JSON form, and JSON for values other than Int.
 
-normalization.tests tries the steps for spaces, punctuation, case and accents on all of Unicode. tests/model.tests compares the package with a slow model, and tests/sessions.tests does so for any order of settling, dividing, editing and replanning. Both correct spellings and save and restore the map along the way, and tests/snapshot_model.tests tries edited and arbitrary snapshots. test/large.stet, test/large_snapshots.stet and test/large_corrections.stet try it at size. test/as_a_user.sh adds it to a new project, and there runs the examples above and maps of other types.
+normalization.tests tries the steps for spaces, punctuation, case and accents on all of Unicode. tests/model.tests compares the package with a slow model, and tests/sessions.tests does so for any order of settling, dividing, editing and replanning. Both correct spellings and save and restore the map along the way, and tests/snapshot_model.tests tries edited and arbitrary snapshots. test/large.stet, test/large_snapshots.stet and test/large_corrections.stet try it at size. test/as_a_user.sh adds it to a new project, and there runs the examples above and maps of other types. test/releasing.sh releases programs that rely on a rule, and slow/releasing.sh does so with every call and several types.

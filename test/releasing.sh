@@ -40,6 +40,10 @@ fn main() {
 END
 done
 
+# README.md's example of keeping each lookup and write in a short function.
+awk '/^### Relying on a rule/ { found = 1 } found && /^```/ { if (inside++) exit; next } inside' \
+  "$package/README.md" | release
+
 release <<'END'
 import local/spellmap { SpellMap }
 
