@@ -38,6 +38,21 @@ quietly needs src/main.stet --fix
 expect_output "Go: 3"
 documented=$(awk '/^```/ { inside = /json/; next } inside' "$package/README.md" | tr -d ' \n')
 [ "$(cat tags.json)" = "$documented" ]
+
+# A member that it doesn't know stops the run, at the top, in an entry or in a spelling.
+for known in uses form text; do
+  edited=$(echo "$documented" | sed "s/\"$known\":/\"note\":\"mine\",&/")
+  echo "$edited" > tags.json
+  if stet run > "$work/report" 2>&1; then
+    echo "a member beside \"$known\" was skipped"
+    exit 1
+  fi
+
+  grep -q "note" "$work/report"
+  [ "$(cat tags.json)" = "$edited" ]
+done
+
+echo "$documented" > tags.json
 expect_output "Go: 6"
 
 # A full map restores, and stops at its next use, where a number that wrapped would spoil its ages.
