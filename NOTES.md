@@ -21,6 +21,7 @@ The owner hasn't said. Each says what the package does today.
 13. A correction changes no entry's value, and the counts in my map add up to the same as before.
 14. A correction that's refused changes nothing.
 15. A split that loses its division in replanning is never applied until I have divided it again.
+16. Loading as README.md shows never skips data that it doesn't know.
 
 ## Other rules
 The owner has decided these:

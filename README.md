@@ -103,7 +103,7 @@ import local/spellmap { Snapshot, SpellMap }
 
 fn load() -> SpellMap<Int> {
   if not io.exists("tags.json") { return SpellMap.new([:trim, :fold_case], :latest) }
-  SpellMap.restore(json.decode<Snapshot<Int>>(io.read("tags.json")))
+  SpellMap.restore(json.decode_saved<Snapshot<Int>>(io.read("tags.json")))
 }
 
 fn main() {
@@ -114,6 +114,8 @@ fn main() {
   for tag in tags.items() { Console.print("{tag.key}: {tag.value}") }  // Go: 3, and next time Go: 6
 }
 ```
+**Load with `json.decode_saved`.** It refuses JSON that has a member it doesn't know, at any depth, so this program then stops and leaves the file as it was. `json.decode` would skip that member, and the next save would erase it. It could be a field that a newer version of your program added to the values, or an optional `value` that was mistyped.
+
 | Call | What it does | Fails with |
 |-|-|-|
 | `map.snapshot()` | Returns a `Snapshot`, which is a copy of all that the map remembers. | |
@@ -299,6 +301,6 @@ A program that makes every call has been released with integers, floats, texts, 
 - That `divide_with` asks just once about each undivided split, and in order.
 - The order in which a plan lists things, which `Refusal` or `Uncorrectable` you get, which fault a `Damage` names, and the wording of messages.
 - That planning, applying and correcting don't stop the program when the map is full.
-- The names in the JSON form, and JSON for values other than Int.
+- The names in the JSON form, that a member with any other name is refused, and JSON for values other than Int.
 
 normalization.tests tries the steps for spaces, punctuation, case and accents on all of Unicode. tests/model.tests compares the package with a slow model, and tests/sessions.tests does so for any order of settling, dividing, editing and replanning. Both correct spellings and save and restore the map along the way, and tests/snapshot_model.tests tries edited and arbitrary snapshots. test/large.stet, test/large_snapshots.stet and test/large_corrections.stet try it at size. test/as_a_user.sh adds it to a new project, and there runs the examples above and maps of other types. test/releasing.sh releases programs that rely on a rule, and slow/releasing.sh does so with every call and several types.

@@ -158,6 +158,7 @@ pub fn save_and_restore_floats(map: SpellMap<F64>) -> SpellMap<F64> { save_and_r
 
 pub proof fn json_reads_back(snapshot: Snapshot<Int>) {
   claim json.decode<Snapshot<Int>>(json.encode(snapshot)) == snapshot
+  claim json.decode_saved<Snapshot<Int>>(json.encode(snapshot)) == snapshot
 }
 
 // Without a plan, restoring loses no value or use.

@@ -147,7 +147,7 @@ fn works<V: Owned + Copy + Equal>(first: V, second: V) -> Bool {
 fn survives_json(value: F64) -> Bool {
   var map = SpellMap<F64>.new([])
   map.put("a", value)
-  SpellMap.restore(json.decode<Snapshot<F64>>(json.encode(map.snapshot()))).get("a") == value
+  SpellMap.restore(json.decode_saved<Snapshot<F64>>(json.encode(map.snapshot()))).get("a") == value
 }
 
 fn main() {

@@ -18,7 +18,7 @@ fn save_and_restore(steps: [Step], size: Int) -> Snapshot<Int> {
 
   started = Clock.monotonic()
   snapshot = map.snapshot()
-  restored = SpellMap.restore(json.decode<Snapshot<Int>>(json.encode(snapshot)))
+  restored = SpellMap.restore(json.decode_saved<Snapshot<Int>>(json.encode(snapshot)))
   Console.print("saved and restored {size} entries in {Clock.monotonic() - started}")
   if restored.size() != size { panic("the number of entries is wrong") }
   if restored.snapshot() != snapshot { panic("the new snapshot differs from the first") }

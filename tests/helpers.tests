@@ -49,5 +49,5 @@ pub fn saved(form: Str, value: Int, spellings: [SavedSpelling]) -> SavedEntry<In
 }
 
 pub fn through_json<V: Owned + Copy + Json>(map: SpellMap<V>) -> SpellMap<V> {
-  SpellMap.restore(json.decode<Snapshot<V>>(json.encode(map.snapshot())))
+  SpellMap.restore(json.decode_saved<Snapshot<V>>(json.encode(map.snapshot())))
 }

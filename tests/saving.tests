@@ -15,7 +15,7 @@ const saved_languages = `{"steps":["trim","fold_case"],"display":"latest","uses"
 test "a snapshot is written in the form that's documented, and restores from it" {
   snapshot = languages().snapshot()
   expect json.encode(snapshot) == saved_languages
-  map = SpellMap.restore(json.decode<Snapshot<Int>>(saved_languages))
+  map = SpellMap.restore(json.decode_saved<Snapshot<Int>>(saved_languages))
   expect listing(map) == "Go=3,Rust=2" and map.snapshot() == snapshot
 }
 
@@ -44,7 +44,7 @@ test "every step and display keeps its name" {
     + `","uses":0,"entries":[]}`
 
   snapshot = SpellMap<Int>.new(steps, display).snapshot()
-  expect json.encode(snapshot) == text and json.decode<Snapshot<Int>>(text) == snapshot
+  expect json.encode(snapshot) == text and json.decode_saved<Snapshot<Int>>(text) == snapshot
 }
 
 test "awkward spellings come back as they were" {
@@ -54,7 +54,7 @@ test "awkward spellings come back as they were" {
 }
 
 test "any snapshot reads back as it was written, even a damaged one" (snapshot: Snapshot<Int>) {
-  expect json.decode<Snapshot<Int>>(json.encode(snapshot)) == snapshot
+  expect json.decode_saved<Snapshot<Int>>(json.encode(snapshot)) == snapshot
 }
 
 fn saved_value<V: Owned + Copy + Json>(value: V) -> V {
@@ -87,5 +87,25 @@ test "a member that's missing isn't made up" {
     "latest_use",
   )
   text = saved_languages.replace("\"{name}\"", `"other"`)
+
+  // decode_saved would refuse the new name, whether or not it missed the old one.
   expect json.decode<Snapshot<Int>>(text) fails json.Error { .. }
+}
+
+test "a member that's unknown is refused in any object, even a step or a value" {
+  var map = SpellMap<Note>.new([:replace("&", " and ")])
+  map.put("a", Note { title: "Plan", tags: [] })
+  text = json.encode(map.snapshot())
+  expect json.decode_saved<Snapshot<Note>>(text) == map.snapshot()
+  for at, byte in text.bytes {
+    if byte == '{' {
+      edited = text[..=at] + `"note":"mine",` + text[at + 1..]
+      expect json.decode_saved<Snapshot<Note>>(edited) fails json.Error { .. }
+    }
+  }
+}
+
+test "an optional value whose member is mistyped isn't taken for none" {
+  text = saved_languages.replace(`"value"`, `"valeu"`)
+  expect json.decode_saved<Snapshot<Int?>>(text) fails json.Error { .. }
 }
