@@ -149,7 +149,12 @@ A snapshot is plain data that you can read, edit or build. `Snapshot`, `SavedEnt
 - Entries and spellings are written oldest first. The use numbers decide their ages, so you may list them in any order.
 - Every member has to be there, except a `value` that's none.
 
-It's a saved type (`stet doc SCHEMAS`), so a program that writes or reads it runs `stet accept` before a release, and a value whose type has a `version` is written with it.
+It's a saved type (`stet doc SCHEMAS`), so a program that writes or reads it runs `stet accept` before a release. A value whose type has a `version` is written with it, and upgraded when it's read, on one condition. **If you keep the snapshot inside a record of your own, mark that record as saved too:**
+```stet
+data App { items: Snapshot<Item> }
+App is Json { is_saved = true }
+```
+With just `App is Json`, no version is written and no old value is upgraded, and nothing warns you. A price that was saved as 3 dollars would come back as 3 cents.
 
 **A map is full at 2^63 - 1 uses,** which is 9223372036854775807. A snapshot with that many restores as a full map. You can read it, remove from it, correct it, apply plans and save it, but recording another use stops the program as out of memory. So look at `uses` first if you don't trust a snapshot.
 
@@ -301,6 +306,6 @@ A program that makes every call has been released with integers, floats, texts, 
 - That `divide_with` asks just once about each undivided split, and in order.
 - The order in which a plan lists things, which `Refusal` or `Uncorrectable` you get, which fault a `Damage` names, and the wording of messages.
 - That planning, applying and correcting don't stop the program when the map is full.
-- The names in the JSON form, that a member with any other name is refused, and JSON for values other than Int.
+- The names in the JSON form, that a member with any other name is refused, and JSON for values other than Int, including their versions.
 
-normalization.tests tries the steps for spaces, punctuation, case and accents on all of Unicode. tests/model.tests compares the package with a slow model, and tests/sessions.tests does so for any order of settling, dividing, editing and replanning. Both correct spellings and save and restore the map along the way, and tests/snapshot_model.tests tries edited and arbitrary snapshots. test/large.stet, test/large_snapshots.stet and test/large_corrections.stet try it at size. test/as_a_user.sh adds it to a new project, and there runs the examples above and maps of other types. test/releasing.sh releases programs that rely on a rule, and slow/releasing.sh does so with every call and several types.
+normalization.tests tries the steps for spaces, punctuation, case and accents on all of Unicode. tests/model.tests compares the package with a slow model, and tests/sessions.tests does so for any order of settling, dividing, editing and replanning. Both correct spellings and save and restore the map along the way, and tests/snapshot_model.tests tries edited and arbitrary snapshots. test/large.stet, test/large_snapshots.stet and test/large_corrections.stet try it at size. test/as_a_user.sh adds it to a new project, and there runs the examples above and maps of other types. test/versions.sh upgrades a value that was saved inside a user's record. test/releasing.sh releases programs that rely on a rule, and slow/releasing.sh does so with every call and several types.

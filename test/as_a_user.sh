@@ -62,12 +62,12 @@ grep -q '"uses":9223372036854775807' tags.json
 if stet run > "$work/report" 2>&1; then exit 1; fi
 grep -q "out of memory" "$work/report"
 
-example 5 > src/main.stet
+example 6 > src/main.stet
 expect_output "\"RUST\" isn't a recorded spelling
 JavaScript: 2
 Rust: 1"
 
-example 4 > src/main.stet
+example 5 > src/main.stet
 expect_output "Tea: 7"
 
 example 2 > src/main.stet
