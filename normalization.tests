@@ -24,6 +24,17 @@ test "removing accents leaves the marks of other scripts alone" {
   expect normalize([:remove_accents], word) == word
 }
 
+test "removing accents takes off a catalog's ties, and the rarer accents" {
+  expect normalize([:remove_accents], each("T\u{fe20}s\u{fe21}vetaeva", "T\u{361}svetaeva"))
+    == "Tsvetaeva"
+  expect normalize([:remove_accents], "a\u{1dc4} α\u{1ab0} и\u{1dc4}\u{301}") == "a α и"
+}
+
+test "those marks stay on anything else, and so does an arrow on a letter" {
+  word = each("=\u{1dc4}", "क\u{1dc4}", "\u{fe20}", "v\u{20d7}", "≠")
+  expect normalize([:remove_accents], word) == word
+}
+
 test "removing accents doesn't turn a symbol into its opposite" {
   expect normalize([:remove_accents], "é ≠ e, é ∉ ASCII") == "e ≠ e, e ∉ ASCII"
 }

@@ -195,3 +195,22 @@ test "a NaN only stops a snapshot's plan if it's in a merge, as when it's given 
   plan.keep("a ")
   expect SpellMap.restore_with(snapshot, plan).get("A")?.is_nan() == true
 }
+
+test "a snapshot from before a catalog's ties counted as accents needs a plan" {
+  tied = "T\u{fe20}s\u{fe21}vetaeva"
+  snapshot = Snapshot {
+    steps: [:remove_accents],
+    display: :first,
+    uses: 2,
+    entries: [
+      saved("Tsvetaeva", 1, [used("Tsvetaeva", 1, 0, 0)]),
+      saved(tied, 2, [used(tied, 1, 1, 1)]),
+    ],
+  }
+
+  expect SpellMap.restore(snapshot) fails NeedsPlan {}
+  var plan = snapshot.plan(snapshot.steps)
+  expect plan.merges.keys() == ["Tsvetaeva"] and plan.splits.is_empty()
+  plan.settle_with(candidates => candidates.sum(candidate => candidate.value))
+  expect listing(SpellMap.restore_with(snapshot, plan)) == "Tsvetaeva=3"
+}
