@@ -145,9 +145,30 @@ test "nothing else loses a mark, even after a letter that does" {
   }
 }
 
+// The ranges that README.md gives, with the code points in them that aren't assigned yet.
+fn accents() -> Set<Char> {
+  ranges = [(0x300, 0x36f), (0x1ab0, 0x1aff), (0x1dc0, 0x1dff), (0xfe20, 0xfe2f)]
+  Set.of(ranges.flat_map(((first, last)) => {
+    List.filled_by(last - first + 1, at => Char.of(u32(first + at)) else panic("it's no surrogate"))
+  }))
+}
+
+test "every accent comes off a letter of those three scripts, and off nothing else" {
+  for accent in accents() {
+    for letter in ["e", "α", "и"] {
+      expect normalize([:remove_accents], "{letter}{accent}\u{301}{accent}") == letter
+    }
+
+    for other in ["", "=", "3", "क"] {
+      expect normalize([:remove_accents], "{other}{accent}") == unicode.nfc("{other}{accent}")
+    }
+  }
+}
+
 test "a letter keeps its other marks, and still loses an accent that follows them" {
+  removed = accents()
   for mark in chars_with(["M"]) {
-    expected = if mark is '\u{300}'..='\u{36f}' { "e" } else { unicode.nfc("e{mark}") }
+    expected = if removed.has(mark) { "e" } else { unicode.nfc("e{mark}") }
     expect normalize([:remove_accents], "e{mark}\u{301}") == expected
   }
 }
