@@ -42,6 +42,7 @@ These are the package's own:
 - A plan lists its merges, splits, candidates, parts and spellings oldest first.
 - Replacing a value with one that's `==` to it, such as 0.0 with -0.0, doesn't make a plan stale.
 - Settling a merge again replaces the earlier choice. Settling one that isn't in the plan fails with `NoSuchMerge`.
+- A code point in the ranges of accents counts as one even if Unicode hasn't assigned it yet, so that its form won't change when it does.
 - A `:replace` or `:substitute` step with nothing to look for changes nothing.
 - Dividing a split unsettles the merges that its parts join even if their candidates' values come out the same.
 - `divide_with` stops at the first answer that has the wrong number of values, and asks about no more splits.

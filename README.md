@@ -45,7 +45,7 @@ Each runs once, in the order given, so put `:trim` after any step that can leave
 | `:trim`, `:collapse_spaces`, `:remove_spaces` | Remove Unicode whitespace at the ends, turn each run of it into one space, or remove it all. |
 | `:fold_case` | Folds case, so that Straße and STRASSE are the same. It has no special rules for Turkish. |
 | `:nfc`, `:nfkc` | Make the two encodings of é the same. `:nfkc` also spells out ﬁ and full-width letters. |
-| `:remove_accents` | Takes the accents off Latin, Greek and Cyrillic letters, so é becomes e and й becomes и, and then does what `:nfc` does. It leaves ø, ł, symbols such as ≠ and the marks of other scripts alone. |
+| `:remove_accents` | Takes the accents off Latin, Greek and Cyrillic letters, so é becomes e and й becomes и, and then does what `:nfc` does. The accents are U+0300 to U+036F, U+1AB0 to U+1AFF, U+1DC0 to U+1DFF and U+FE20 to U+FE2F, and no others. It leaves ø, ł, symbols such as ≠ and the marks of other scripts alone. |
 | `:remove_punctuation` | Removes Unicode punctuation, which includes # and &, but not + or $. |
 | `:replace("&", " and ")` | Replaces each occurrence of a text. |
 | `:substitute("-_", " ")` | Replaces each of the listed characters with a text, which may be empty. A character here is one code point, so use `:replace` for one that's made of several, such as ❤️, a flag or an e with a separate accent. |

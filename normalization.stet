@@ -87,8 +87,12 @@ fn takes_accents(char: Char) -> Bool {
   unicode.is_letter(char) and unicode.script(char) is :latin | :greek | :cyrillic
 }
 
-// Only the block of Combining Diacritical Marks counts.
-fn is_accent(char: Char) -> Bool { char is '\u{300}'..='\u{36f}' }
+// The blocks of Combining Diacritical Marks, with their Extended, Supplement and Half Marks. The
+// one for symbols doesn't count, since its arrow makes a vector of a letter.
+fn is_accent(char: Char) -> Bool {
+  char is '\u{300}'..='\u{36f}' | '\u{1ab0}'..='\u{1aff}' | '\u{1dc0}'..='\u{1dff}'
+    | '\u{fe20}'..='\u{fe2f}'
+}
 
 fn is_mark(char: Char) -> Bool { unicode.category(char).label.starts_with("M") }
 
