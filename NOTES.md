@@ -2,7 +2,6 @@
 
 ## Open questions
 The owner hasn't said. Each says what the package does today.
-- **May a correction change a spelling's normalized form, as from "Pyhton" to "Python"?** Only if it's the entry's one spelling and no other entry has the new form. The entry then moves to that form, and the old text no longer reaches it. Any other such correction would break rule 1, so it's refused. The other way is to merge or split the entries, which would need the user to settle or divide their values.
 - **Should a split wait if its entry's form has changed since it was divided?** It doesn't, since a split is known by its form. Say that I divide a split, and then apply another plan, or restore a snapshot with outdated forms, so that the entry gets a new form. Replanning finds no split at the old form, and takes the one at the new form for one that I never divided, so its value is copied. The other way is to follow the split by its spellings.
 
 ## Rules that must always hold
@@ -33,6 +32,7 @@ The owner has decided these:
 - A part that joins a merge with a value that doesn't equal itself is refused. `divide` takes the value, and the plan is then `:incomparable` until the split is divided another way.
 - Plans aren't saved, and the package touches no files.
 - A corrected text counts as a spelling that I supplied, though a correction isn't a use.
+- A correction may change the normalized form only for an entry's one spelling, and to a form that's free. It never merges or splits entries.
 
 These are the package's own:
 - If several spellings are the most frequent, the one that was seen first is displayed.
