@@ -125,7 +125,6 @@ fn share_out<V: Owned>(form: Str, parts: [Part], take values: List<V>) -> Map<Te
 
   var shares = Map<Text, V>()
   for at, value in take values {
-    invariant covers(shares, parts[..at])
     invariant every done in 0..at {
       identical(shares.get(parts[done].form), some((old values)[done]))
     }
@@ -192,17 +191,7 @@ fn unsettle<V: Owned + Copy>(edit settled: Map<Text, Choice<V>>, forms: Set<Text
     }
   }
 
-  for form in forms {
-    invariant every other: Text {
-      if forms.has(other) and not _rest.has(other) {
-        not settled.has(other)
-      } else {
-        identical(settled.get(other), (old settled).get(other))
-      }
-    }
-
-    settled.swap_remove(form)
-  }
+  for form in forms { settled.swap_remove(form) }
 }
 
 fn put_divisions<V: Owned + Copy>(edit divided: Divisions<V>, divisions: Divisions<V>) {
@@ -210,20 +199,7 @@ fn put_divisions<V: Owned + Copy>(edit divided: Divisions<V>, divisions: Divisio
     identical(divided.get(form), divisions.get(form) else (old divided).get(form))
   }
 
-  for form, shares in divisions {
-    invariant every other: Text {
-      identical(
-        divided.get(other),
-        if _rest.has(other) {
-          (old divided).get(other)
-        } else {
-          divisions.get(other) else (old divided).get(other)
-        },
-      )
-    }
-
-    divided[form] = shares
-  }
+  for form, shares in divisions { divided[form] = shares }
 }
 
 fn stop_waiting<V: Owned>(edit waiting: Set<Text>, divisions: Divisions<V>) {
@@ -231,14 +207,7 @@ fn stop_waiting<V: Owned>(edit waiting: Set<Text>, divisions: Divisions<V>) {
     waiting.has(form) == ((old waiting).has(form) and not divisions.has(form))
   }
 
-  for form, _ in divisions {
-    invariant every other: Text {
-      waiting.has(other)
-        == ((old waiting).has(other) and (_rest.has(other) or not divisions.has(other)))
-    }
-
-    waiting.swap_remove(form)
-  }
+  for form, _ in divisions { waiting.swap_remove(form) }
 }
 
 // Returns each spelling of the divided splits, with its split's form.

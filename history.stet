@@ -91,8 +91,6 @@ pub fn displayed(history: History, display: Display) -> Str {
 
   var best = 0
   for at in 1..history.size {
-    invariant 0 <= best < at
-
     // No spelling so far is preferred to the best one.
     invariant every earlier in 0..at {
       not display.prefers(history.value_at(earlier), history.value_at(best))

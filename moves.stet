@@ -43,6 +43,8 @@ internal fn list_moves<V: Owned>(entries: Entries<V>, steps: [Step]) -> List<Mov
     for spelling, usage in entry.history {
       // This entry's moves are added after the earlier ones.
       invariant earlier.is_prefix_of(moves)
+
+      // Each of its spellings so far has one.
       invariant every done, _ in entry.history {
         _rest.has(done) or has_move(moves, old_form, done)
       }

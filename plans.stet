@@ -243,6 +243,7 @@ fn list_candidates<V: Owned + Copy>(arriving: [Move<V>]) -> List<Candidate<V>> {
       move_together(candidate.spellings, arriving[..at], form, arriving[0].new_form)
     }
 
+    // A candidate has the value that all its entry's moves share.
     invariant every other in arriving {
       if candidates.get(other.old_form) is some(candidate) {
         identical(candidate.value, other.value)

@@ -18,10 +18,6 @@ proof fn regrouping_shows_in_forms<V: Owned>(
     would_regroup(entries, steps, spelling, corrected)
       == (to != from and (entries.has(to) or own.history.size > 1))
   }
-
-  if entries.get(from) is some(own) and own.history.size > 1 {
-    prove own.history.key_at(0) != spelling or own.history.key_at(1) != spelling
-  }
 }
 
 // The corrected text only has use numbers that it or the old one had, so no other spelling has

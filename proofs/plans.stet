@@ -47,17 +47,12 @@ proof fn listed_candidates_arrive<V: Owned>(
 
   claim arrive_as(listed, moves, form)
 
-  prove every at, candidate in listed {
-    move_together(candidate.spellings, moves, found.key_at(at), form)
-  }
-
+  // A spelling has one move, so it tells which old form its candidate was found under.
   prove every at, candidate in listed {
     every move in moves {
       if candidate.spellings.has(move.spelling) { move.old_form == found.key_at(at) }
     }
   }
-
-  prove are_disjoint(listed)
 }
 
 proof fn candidates_arrive_as<V: Owned>(

@@ -16,7 +16,6 @@ proof fn undamaged_entries_are_sound<V: Owned>(
 
   flattened_are_apart(listed)
   flattened_has_each(listed)
-  prove are_apart_by_entry(listed)
   prove every one in listed {
     every other in listed {
       one.form == other.form or are_apart_from(one.spellings, other.spellings)
@@ -36,12 +35,6 @@ proof fn listed_uses_are_own<V: Owned>(spellings: [SavedSpelling], entries: Entr
   }
 
   claim were_used_before(entries, uses) and have_own_uses(entries)
-
-  prove every one in spellings {
-    every other in spellings {
-      one.text == other.text or share_no_use(one.usage(), other.usage())
-    }
-  }
 }
 
 proof fn lists_one_more<V: Owned>(
