@@ -48,7 +48,7 @@ for known in uses form text; do
     exit 1
   fi
 
-  grep -q "note" "$work/report"
+  grep -q "isn't known to this version" "$work/report"
   [ "$(cat tags.json)" = "$edited" ]
 done
 
