@@ -1,5 +1,5 @@
 // Takes a large map through its extremes: many small merges, one huge merge, one huge split, and
-// many splits whose parts all join the same two merges.
+// many splits that all wait, or whose parts all join the same two merges.
 import spellmap { SpellMap, Step }
 
 const pair_count = 250_000
@@ -18,6 +18,7 @@ fn main() {
   switch(edit map, [:trim], size: 2 * pair_count, value: 2 * pair_count)
 
   switch(edit map, [:fold_case], size: pair_count, value: 4 * pair_count)
+  lose_divisions(map)
   switch(edit map, [:substitute("0123456789", "")], size: 2, value: pair_count, divides: true)
   switch(edit map, [], size: 2 * pair_count, value: 1, divides: true)
 }
@@ -35,4 +36,19 @@ fn switch(edit map: SpellMap<Int>, steps: [Step], size: Int, value: Int, divides
   if map.size() != size { panic("the number of entries is wrong") }
   if map.items().any(item => item.value != value) { panic("a value is wrong") }
   Console.print("switched to {size} entries in {Clock.monotonic() - started}")
+}
+
+// Divides every split, and then changes each one, so that replanning leaves them all waiting.
+fn lose_divisions(take map: SpellMap<Int>) {
+  var plan = map.plan([])
+  plan.divide_with((_, parts) => parts.map(part => part.total))
+  for number in 0..pair_count { map.record_use("Label {number}") }
+
+  started = Clock.monotonic()
+  plan = map.replan(plan)
+  if plan.waiting().size != pair_count { panic("a split isn't waiting") }
+  plan.divide_with((_, parts) => parts.map(part => part.total))
+  map.apply(plan)
+  if map.size() != 2 * pair_count { panic("the number of entries is wrong") }
+  Console.print("divided {pair_count} waiting splits again in {Clock.monotonic() - started}")
 }
