@@ -1,3 +1,5 @@
+import ./tests/helpers { Ticket }
+
 fn caseless() -> SpellMap<Int> { SpellMap<Int>.new([:trim, :fold_case]) }
 
 test "spellings with the same form share an entry, and others don't" {
@@ -85,8 +87,6 @@ test "items lists each entry once with its own value, oldest first whichever key
   map.display = :most_frequent
   expect map.items().map(item => "{item.key}={item.value}") == ["b=3", "a=2"]
 }
-
-unique type Ticket { seat: Int }
 
 test "a value needn't be one that can be copied" {
   var map = SpellMap<Ticket>.new([:fold_case])

@@ -1,5 +1,5 @@
 import spellmap { Refusal, SpellMap }
-import ./helpers { listing, numbered }
+import ./helpers { Customer, listing, numbered }
 
 test "a plan is refused until every merge is settled" {
   var map = numbered([], ["Go", "go", "Zig", "ZIG", "C"])
@@ -42,9 +42,9 @@ test "each part of a split gets its own copy of the value" {
 
 test "a split's value and totals may change before the plan is applied" {
   var map = SpellMap<F64>.new([:fold_case])
-  for spelling in ["US", "us"] { map.put(spelling, each(1.0, 0.0 / 0.0)) }
+  for spelling in ["US", "us"] { map.put(spelling, each(1.0, F64.nan())) }
   plan = map.plan([])
-  latest = each(2.0, 0.0 / 0.0)
+  latest = each(2.0, F64.nan())
   map.put("us", latest)
   map.apply(plan)
   expect map.items().map(item => item.value.bits()) == [latest.bits(), latest.bits()]
@@ -137,28 +137,22 @@ test "a value that's replaced by an equal one doesn't make a plan stale, and is 
   expect map.get("a")?.bits() == 1 << 63
 }
 
-type Person { id: Int, note: Text }
-
-Person is Equal {
-  fn equals(self, other: Person) -> Bool { @id == other.id }
-}
-
 test "an edit that == can't see survives, whether its spelling is kept or in no merge" {
-  var map = SpellMap<Person>.new([])
-  for id, name in ["ann", "Ann", "Bob"] { map.put(name, Person { id, note: "planned" }) }
+  var map = SpellMap<Customer>.new([])
+  for id, name in ["ann", "Ann", "Bob"] { map.put(name, Customer(id, "planned")) }
   var plan = map.plan([:fold_case])
   plan.keep("ann")
   for name in ["ann", "Bob"] {
-    if edit map.get(name) is some(person) { person.note = "edited" }
+    if edit map.get(name) is some(customer) { customer.email = "edited" }
   }
 
   map.apply(plan)
-  expect map.items().map(item => item.value.note) == ["edited", "edited"]
+  expect map.items().map(item => item.value.email) == ["edited", "edited"]
 }
 
 test "a NaN only stops a plan if it's in a merge" {
   var map = SpellMap<F64>.new([])
-  map.put("a", 0.0 / 0.0)
+  map.put("a", F64.nan())
   map.put("A", 1.0)
   map.apply(map.plan([:trim]))
   var plan = map.plan([:fold_case])

@@ -1,16 +1,12 @@
 import spellmap { Display, Snapshot, SpellMap, Uncorrectable }
-import ./helpers { listing, numbered, saved, tallied, tally, through_json, used }
+import ./helpers { Ticket, listing, numbered, saved, tallied, tally, through_json, used }
 
 fn badly_typed() -> SpellMap<Int> {
-  var map = tallied([:trim, :fold_case], ["jAVASCRIPT", "Rust", "javascript", "jAVASCRIPT"])
-  map.display = :first
-  map
+  tallied([:trim, :fold_case], ["jAVASCRIPT", "Rust", "javascript", "jAVASCRIPT"])
 }
 
 fn three_ways() -> SpellMap<Int> {
-  var map = tallied([:fold_case], ["GO", "go", "Go", "go", "GO"])
-  map.display = :most_frequent
-  map
+  tallied([:fold_case], ["GO", "go", "Go", "go", "GO"], :most_frequent)
 }
 
 test "the new text takes the old one's place, with its count and its uses" {
@@ -140,8 +136,6 @@ test "two counts can add up to all of a full map's uses" {
   map.correct("a", "A")
   expect through_json(map).snapshot().entries == [saved("a", 1, [used("A", full, 0, full - 1)])]
 }
-
-unique type Ticket { seat: Int }
 
 test "a value needn't be one that can be copied or compared" {
   var map = SpellMap<Ticket>.new([:fold_case])

@@ -1,5 +1,5 @@
 import spellmap { NoSuchSplit, Part, Plan, SpellMap, WrongValueCount }
-import ./helpers { Customer, listing, numbered, tally }
+import ./helpers { Customer, divide_by_totals, listing, numbered, settle_by_sum, tally }
 
 fn polishes() -> SpellMap<Int> {
   var map = SpellMap<Int>.new([:fold_case])
@@ -9,16 +9,12 @@ fn polishes() -> SpellMap<Int> {
 }
 
 // Removing just punctuation splits "C" from "c", and merges it with "C#".
-fn languages() -> SpellMap<Int> {
+fn c_and_c_sharp() -> SpellMap<Int> {
   var map = SpellMap<Int>.new([:fold_case])
   tally(edit map, "C", 3)
   tally(edit map, "c", 2)
   tally(edit map, "C#", 4)
   map
-}
-
-fn settle_by_sum(edit plan: Plan<Int>) {
-  plan.settle_with(candidates => candidates.sum(candidate => candidate.value))
 }
 
 fn values_at(plan: Plan<Int>, form: Str) -> List<Int> {
@@ -45,7 +41,7 @@ test "a function divides a tally by its parts' totals, and the counts stay" {
     Part { form: "polish", spellings: ["polish"], total: 90 },
     Part { form: "Polish", spellings: ["Polish"], total: 10 },
   ]
-  plan.divide_with((_, parts) => parts.map(part => part.total))
+  divide_by_totals(edit plan)
   map.apply(plan)
   expect listing(map) == "polish=90,Polish=10"
   expect ["polish", "Polish"].map(spelling => map.spellings(spelling)[0].count) == [90, 10]
@@ -126,7 +122,7 @@ test "an undivided split copies the value that its entry has when the plan is ap
 }
 
 test "a part that joins a merge brings the value that it was given" {
-  var map = languages()
+  var map = c_and_c_sharp()
   var plan = map.plan([:remove_punctuation])
   expect plan.splits["c"].parts.map(part => part.form) == ["C", "c"]
   expect plan.merges["C"].map(candidate => candidate.spellings) == [["C"], ["C#"]]
@@ -154,7 +150,7 @@ test "dividing unsettles the merges that its parts join, even with the same valu
 }
 
 test "replanning keeps the divisions and the choices that are unchanged" {
-  var map = languages()
+  var map = c_and_c_sharp()
   var plan = map.plan([:remove_punctuation])
   plan.divide("c", [3, 2])
   settle_by_sum(edit plan)
@@ -173,7 +169,7 @@ test "replanning keeps the divisions and the choices that are unchanged" {
 }
 
 test "a choice outlasts a dropped division, if its candidates come out the same" {
-  var map = languages()
+  var map = c_and_c_sharp()
   var plan = map.plan([:remove_punctuation])
   plan.divide("c", [5, 0])
   plan.keep("C")
@@ -194,11 +190,9 @@ test "a division stands over an edit that == can't see, and so does keeping one 
   expect map.items().map(item => item.value.email) == ["upper", "lower"]
 }
 
-const nan = 0.0 / 0.0
-
 test "a divided split is refused if its value doesn't equal itself" {
   var map = SpellMap<F64>.new([:fold_case])
-  for spelling in ["C", "c"] { map.put(spelling, nan) }
+  for spelling in ["C", "c"] { map.put(spelling, F64.nan()) }
   if each(false, true) { map.put("C#", 1.0) }
   var plan = map.plan([:remove_punctuation])
   plan.divide("c", [1.0, 2.0])
@@ -211,11 +205,11 @@ test "a part can be given a value that doesn't equal itself, unless it joins a m
   var map = SpellMap<F64>.new([:fold_case])
   for spelling in ["C", "c", "C#"] { map.put(spelling, 1.0) }
   var plan = map.plan([:remove_punctuation])
-  plan.divide("c", [nan, 2.0])
+  plan.divide("c", [F64.nan(), 2.0])
   plan.keep("C#")
   expect map.apply(plan) fails :incomparable("C")
 
-  plan.divide("c", [2.0, nan])
+  plan.divide("c", [2.0, F64.nan()])
   plan.keep("C")
   map.apply(plan)
   expect map.get("C") == 2.0 and map.get("c")?.is_nan() == true

@@ -1,6 +1,6 @@
 // Compares the package with a slow model that shares none of its code.
 import spellmap { Display, SpellMap }
-import ./helpers { listing, tally, through_json }
+import ./helpers { divide_by_totals, listing, settle_by_sum, tally, through_json }
 import ./slow_map { Model, Rule, Word, correct_both }
 
 // A switch to another rule settles each merge by adding up its values. A restart saves and restores
@@ -82,7 +82,7 @@ test "adding up the candidates keeps the total of a tally, if nothing splits" (
   for word in words { map.get_or_insert(word.text, 0) += 1 }
   var plan = map.plan(rule.steps() + each_rule().steps())
   expect plan.splits.is_empty()
-  plan.settle_with(candidates => candidates.sum(candidate => candidate.value))
+  settle_by_sum(edit plan)
   map.apply(plan)
   expect map.items().sum(item => item.value) == words.size
 }
@@ -99,8 +99,8 @@ test "dividing by the totals and adding up the candidates gives the tally of a f
   }
 
   var plan = map.plan(next.steps())
-  plan.divide_with((_, parts) => parts.map(part => part.total))
-  plan.settle_with(candidates => candidates.sum(candidate => candidate.value))
+  divide_by_totals(edit plan)
+  settle_by_sum(edit plan)
   map.apply(plan)
   expect listing(map) == listing(fresh)
 }

@@ -1,5 +1,7 @@
 import spellmap { NeedsPlan, Snapshot, SpellMap }
-import ./helpers { languages, listing, saved, tallied, tally, used }
+import ./helpers {
+  divide_by_totals, languages, listing, saved, settle_by_sum, tallied, tally, used,
+}
 
 test "a restored map has the same keys, and goes on numbering its uses" {
   snapshot = languages().snapshot()
@@ -12,7 +14,7 @@ test "a restored map has the same keys, and goes on numbering its uses" {
 }
 
 test "a restored map takes the original's plan, and counts the uses of removed entries" {
-  var original = tallied([], ["a", "A", "a", "b"])
+  var original = tallied([], ["a", "A", "a", "b"], :latest)
   original.remove("b")
   snapshot = original.snapshot()
   expect snapshot.uses == 4
@@ -20,7 +22,7 @@ test "a restored map takes the original's plan, and counts the uses of removed e
     == [saved("a", 2, [used("a", 2, 0, 2)]), saved("A", 1, [used("A", 1, 1, 1)])]
 
   var plan = original.plan([:fold_case]), map = SpellMap.restore(snapshot)
-  plan.settle_with(candidates => candidates.sum(candidate => candidate.value))
+  settle_by_sum(edit plan)
   map.apply(plan)
   expect listing(map) == "a=3"
   tally(edit map, "c")
@@ -140,7 +142,7 @@ test "a plan for a snapshot's own steps shows what a new release has changed" {
   snapshot = from_older_release()
   var plan = snapshot.plan(snapshot.steps)
   expect plan.splits.keys() == ["a=b"]
-  plan.divide_with((_, parts) => parts.map(part => part.total))
+  divide_by_totals(edit plan)
   map = SpellMap.restore_with(snapshot, plan)
   expect map.get("a=b") == 2 and map.get("a≠b") == 1
 }
@@ -211,6 +213,6 @@ test "a snapshot from before a catalog's ties counted as accents needs a plan" {
   expect SpellMap.restore(snapshot) fails NeedsPlan {}
   var plan = snapshot.plan(snapshot.steps)
   expect plan.merges.keys() == ["Tsvetaeva"] and plan.splits.is_empty()
-  plan.settle_with(candidates => candidates.sum(candidate => candidate.value))
+  settle_by_sum(edit plan)
   expect listing(SpellMap.restore_with(snapshot, plan)) == "Tsvetaeva=3"
 }

@@ -1,14 +1,6 @@
 // A split that loses its division in replanning waits to be divided again.
 import spellmap { Damage, Plan, Refusal, Snapshot, SpellMap, WrongValueCount }
-import ./helpers { listing, tallied, tally }
-
-fn divide_by_totals(edit plan: Plan<Int>) {
-  plan.divide_with((_, parts) => parts.map(part => part.total))
-}
-
-fn settle_by_sum(edit plan: Plan<Int>) {
-  plan.settle_with(candidates => candidates.sum(candidate => candidate.value))
-}
+import ./helpers { divide_by_totals, listing, settle_by_sum, tallied, tally }
 
 // A map with four tallies, and a plan that divided the first three.
 fn overtaken() -> (SpellMap<Int>, Plan<Int>) {
@@ -95,7 +87,6 @@ test "a waiting split is reported after staleness, and before an unsettled merge
   expect map.apply(plan) fails :unsettled(["C"])
   settle_by_sum(edit plan)
   map.apply(plan)
-  map.display = :first
   expect listing(map) == "C=7,c=3,go=2,Go=2"
 }
 
