@@ -78,6 +78,13 @@ test "steps run in the order given" {
   expect normalize([:trim, :substitute("-", " ")], "-a-") == " a "
 }
 
+test "folding case gives another form if it comes before nfkc or remove_accents" {
+  expect normalize([:fold_case, :nfkc], "™") == "TM"
+  expect normalize([:nfkc, :fold_case], "™") == "tm"
+  expect normalize([:fold_case, :remove_accents], "\u{1fb3}") == "αι"
+  expect normalize([:remove_accents, :fold_case], "\u{1fb3}") == "α"
+}
+
 test "padding and ASCII capitals never matter after trim and fold_case" (text: Text) {
   steps: List<Step> = [:trim, :fold_case]
   expect normalize(steps, " {text.upper_ascii()}\t") == normalize(steps, text)

@@ -40,6 +40,13 @@ test "the empty form is a form like any other" {
   expect map.get("") == 1 and map.key("\t") == "  "
 }
 
+test "labels that normalize to nothing share one entry" {
+  var map = SpellMap<Int>.new([:remove_punctuation])
+  map.put("???", 1)
+  expect map.put("#", 2) == 1
+  expect map.items().map(item => "{item.key}={item.value}") == ["???=2"] and map.get("") == 2
+}
+
 test "a spelling is normalized once, even if a second pass would change it" {
   var map = SpellMap<Int>.new([:replace("aa", "a")])
   map.put("aaaa", 4)

@@ -1,5 +1,5 @@
 import spellmap { Refusal, SpellMap }
-import ./helpers { Customer, listing, numbered }
+import ./helpers { Customer, listing, numbered, settle_by_sum, tallied }
 
 test "a plan is refused until every merge is settled" {
   var map = numbered([], ["Go", "go", "Zig", "ZIG", "C"])
@@ -68,6 +68,34 @@ test "settling the merge of one part leaves the rest of its entry alone" {
   plan.keep("U.S.")
   map.apply(plan)
   expect listing(map) == "us=2,US=3"
+}
+
+test "trim leaves a byte-order mark and a zero-width space, and substitute removes them" {
+  var map = tallied([:trim], ["go", "\u{feff}go", "go\u{200b}"])
+  expect map.size() == 3
+  var plan = map.plan([:substitute("\u{feff}\u{200b}", ""), :trim])
+  expect plan.merges.keys() == ["go"] and plan.merges["go"].size == 3 and plan.splits.is_empty()
+  settle_by_sum(edit plan)
+  map.apply(plan)
+  expect listing(map) == "go=3"
+}
+
+test "even an empty plan can send a spelling that wasn't recorded to another entry, or to none" {
+  var map = numbered([:fold_case], ["re-sign", "RESIGN"])
+  expect map.get("RE-SIGN") == 1 and map.get("Resign") == 2
+  plan = map.plan([:remove_punctuation])
+  expect plan.merges.is_empty() and plan.splits.is_empty()
+  map.apply(plan)
+  expect map.get("RE-SIGN") == 2 and map.get("Resign") is none
+}
+
+test "an old plan can undo a newer normalization" {
+  var map = tallied([], ["Go"])
+  old_plan = map.plan([:trim])
+  map.apply(map.plan([:fold_case]))
+  expect map.get("GO") == 1
+  map.apply(old_plan)
+  expect map.steps == [:trim] and map.get(" Go") == 1 and map.get("GO") is none
 }
 
 type Change = overwrite | edit_in_place | join_merge | add_merge | leave_merge | add_split

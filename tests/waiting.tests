@@ -2,11 +2,17 @@
 import spellmap { Damage, Plan, Refusal, Snapshot, SpellMap, WrongValueCount }
 import ./helpers { divide_by_totals, listing, settle_by_sum, tallied, tally }
 
-// A map with four tallies, and a plan that divided the first three.
-fn overtaken() -> (SpellMap<Int>, Plan<Int>) {
-  var map = tallied([:fold_case], ["polish", "Polish", "polish"])
+// A map with three tallies, and a plan that divides them as 2 and 1.
+fn divided_polish() -> (SpellMap<Int>, Plan<Int>) {
+  map = tallied([:fold_case], ["polish", "Polish", "polish"])
   var plan = map.plan([])
   divide_by_totals(edit plan)
+  (map, plan)
+}
+
+// The same, once the map has had a fourth tally.
+fn overtaken() -> (SpellMap<Int>, Plan<Int>) {
+  var (map, plan) = divided_polish()
   tally(edit map, "polish")
   (map, plan)
 }
@@ -66,6 +72,30 @@ test "nothing waits once a replan finds no split there" {
   expect plan.splits.is_empty() and plan.waiting() == []
   map.apply(plan)
   expect listing(map) == "polish=4"
+}
+
+test "a split whose entry has a new form is undivided but doesn't wait, so its value is copied" {
+  var (map, plan) = divided_polish()
+  expect plan.divided["polish"].values() == [2, 1]
+  map.apply(map.plan([:fold_case, :replace("sh", "x")]))
+  expect map.apply(plan) fails :stale
+
+  plan = map.replan(plan)
+  expect plan.splits.keys() == ["polix"] and plan.divided.is_empty() and plan.waiting() == []
+  map.apply(plan)
+  expect listing(map) == "polish=3,Polish=3"
+}
+
+test "a plan differs from a fresh one while a split waits, and not once that split has gone" {
+  var (map, plan) = overtaken()
+  plan = map.replan(plan)
+  expect plan.waiting() == ["polish"] and plan != map.plan([])
+
+  map.remove("polish")
+  plan = map.replan(plan)
+  for spelling in ["polish", "Polish"] { tally(edit map, spelling) }
+  plan = map.replan(plan)
+  expect plan.waiting() == [] and plan == map.plan([])
 }
 
 test "a waiting split is reported after staleness, and before an unsettled merge" {
