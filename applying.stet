@@ -4,7 +4,7 @@ import ./entries { Entries, Entry, are_filed_by, share_no_spelling, total_count 
 import ./history { History }
 import ./moves { Move, list_moves }
 import ./normalization { Step, normalize }
-import ./plans { Choice, Divisions, Plan, refresh_plan, share_of, split_alike }
+import ./plans { Choice, Divisions, Part, Plan, Splits, refresh_plan, share_of }
 
 pub type Refusal =
   // The map has changed, so that the plan no longer shows what would happen.
@@ -67,6 +67,20 @@ internal fn check_plan<V: Owned + Copy + Equal>(plan: Plan<V>, entries: Entries<
 
   unsettled = plan.unsettled()
   if not unsettled.is_empty() { fail :unsettled(unsettled) }
+}
+
+// Whether the splits are at the same forms, and send the same spellings to the same new ones. Their
+// values and totals may differ.
+fn split_alike<V: Owned>(splits: Splits<V>, others: Splits<V>) -> Bool {
+  claim result == plans.are_split_alike(splits, others)
+
+  others.all((form, _) => splits.has(form)) and splits.all((form, split) => {
+    others.get(form) is some(other) and groupings(split.parts) == groupings(other.parts)
+  })
+}
+
+fn groupings(parts: [Part]) -> List<(Str, [Text])> {
+  parts.map(part => (part.form[..], part.spellings[..]))
 }
 
 // Returns the entries that a checked plan leads to. They keep a map's own claims whatever the plan,

@@ -100,16 +100,6 @@ pub fn Plan.divide_with<V: Owned + Copy>(edit self, decide: fn(V, [Part]) -> Lis
   @add_divisions(divisions)
 }
 
-// Returns the forms of the splits that have to be divided again, since replanning dropped their
-// divisions.
-pub fn Plan.waiting(self) -> List<Text> {
-  claim every form: Text { result.has(form) == @waiting_forms.has(form) }
-  claim result.is_empty() == @has_none_waiting()
-  claim result.all_distinct(form => form)
-
-  @splits.keys().filter(form => @waiting_forms.has(form))
-}
-
 // Pairs each part's form with its value.
 fn share_out<V: Owned>(form: Str, parts: [Part], take values: List<V>) -> Map<Text, V>
     fails WrongValueCount {

@@ -1,6 +1,7 @@
 // The merges and splits that a new normalization would cause.
 
-part dividing, proofs/dividing, proofs/plans
+part dividing, finding, replanning, settling
+part proofs/dividing, proofs/plans
 
 import ./entries { Entries, Entry, share_no_spelling }
 import ./history { History }
@@ -55,279 +56,6 @@ pub type Plan<V: Owned> {
 
 // Without this, the private field would stop users from comparing plans.
 Plan is Equal
-
-// The plan has no merge with this form or spelling.
-pub data NoSuchMerge { name: Text }
-
-NoSuchMerge is Shown {
-  fn text(self) -> Text { "the plan has no merge for \"{@name}\"" }
-}
-
-internal fn make_plan<V: Owned + Copy>(entries: Entries<V>, steps: [Step]) -> Plan<V> {
-  proved require share_no_spelling(entries)
-  claim result.steps == steps and result.settled.is_empty() and result.divided.is_empty()
-  claim describes(result, entries) and shows_stakes(result.splits, entries)
-  claim result.has_none_waiting()
-
-  moves = list_moves(entries, steps)
-
-  // The moves meet exactly where the entries would merge.
-  prove every form: Text { meet_at(moves, form) == would_merge(entries, steps, form) }
-  merges = find_merges(moves)
-  proof merges_show_no_extras(merges, moves, entries, steps)
-
-  // They part exactly where an entry would split.
-  prove every form: Text { part_at(moves, form) == would_split(entries, steps, form) }
-  splits = find_splits(moves)
-  proof splits_show_parts(splits, moves, entries, steps)
-  Plan { steps, merges, splits, settled: Map(), divided: Map(), waiting_forms: Set() }
-}
-
-// Makes a new plan for the same steps, with the divisions of those splits that haven't changed.
-internal fn refresh_plan<V: Owned + Copy + Equal>(
-  entries: Entries<V>,
-  earlier: Plan<V>,
-) -> Plan<V> {
-  proved require share_no_spelling(entries)
-  claim result.steps == earlier.steps and result.settled.is_empty()
-  claim describes(result, entries) and shows_stakes(result.splits, entries)
-  claim keeps_divisions(earlier, result)
-
-  var plan = make_plan(entries, earlier.steps)
-  unchanged = earlier.divided.filter((form, _) => plan.splits.get(form) == earlier.splits.get(form))
-  plan.add_divisions(unchanged)
-  plan
-}
-
-// Refreshes a plan, and then keeps the choices for those merges that haven't changed. A split that
-// has lost its division waits for another.
-internal fn remake_plan<V: Owned + Copy + Equal>(entries: Entries<V>, earlier: Plan<V>) -> Plan<V> {
-  proved require share_no_spelling(entries)
-  claim result.steps == earlier.steps and describes(result, entries)
-  claim shows_stakes(result.splits, entries)
-  claim keeps_divisions(earlier, result) and keeps_choices(earlier, result)
-  claim awaits_lost_divisions(earlier, result)
-
-  plan = refresh_plan(entries, earlier)
-  settled = earlier.settled.filter((form, _) => plan.merges.get(form) == earlier.merges.get(form))
-  waiting = plan.splits.keys().filter(form => {
-    earlier.waiting_forms.has(form) or (earlier.divided.has(form) and not plan.divided.has(form))
-  })
-
-  Plan { ..plan, settled, waiting_forms: Set.of(waiting) }
-}
-
-// Settles the merge that has this form, by choosing the merged entry's value. It replaces any
-// earlier choice.
-pub fn Plan.settle(edit self, form: Str, take value: V) fails NoSuchMerge {
-  claim succeeds == (old @merges).has(form)
-  claim if succeeds {
-    @has_settled(form, :given(old value), old self)
-  } else {
-    identical(self, old self)
-  }
-
-  if not @merges.has(form) { fail NoSuchMerge { name: form } }
-  @settled[form] = :given(value)
-}
-
-// Settles the merge that lists this exact spelling, by keeping the value that the spelling has when
-// the plan is applied.
-pub fn Plan.keep(edit self, spelling: Str) fails NoSuchMerge {
-  spec merged = normalize(old @steps, spelling)
-  claim succeeds == (@merges.get(merged) is some(shown) and lists(shown, spelling))
-  claim if succeeds {
-    @has_settled(merged, :kept(spelling), old self)
-  } else {
-    identical(self, old self)
-  }
-
-  form = normalize(@steps, spelling)
-  candidates = @merges.get(form) else fail NoSuchMerge { name: spelling }
-  if not candidates.any(candidate => candidate.spellings.has(spelling)) {
-    fail NoSuchMerge { name: spelling }
-  }
-
-  @settled[form] = :kept(spelling)
-}
-
-// Calls decide with the candidates of each unsettled merge. It returns the merged entry's value, or
-// none to leave that merge unsettled.
-pub fn Plan.settle_with(edit self, decide: fn([Candidate<V>]) -> V?) {
-  claim @shows_same_as(old self)
-
-  // An earlier choice is never replaced.
-  claim every form, choice in old @settled { identical(@settled.get(form), some(choice)) }
-
-  // Every other merge gets just what decide returns for it, so one that it skips stays unsettled.
-  claim every form, candidates in @merges {
-    (old @settled).has(form) or is_given(@settled.get(form), decide(candidates))
-  }
-
-  merges = @merges.map((form, candidates) => (form[..], candidates[..]))
-  unsettled = merges.filter(((form, _)) => not @settled.has(form))
-
-  // These are the merges whose forms unsettled() lists, in the same order.
-  spec forms = @unsettled()
-  prove merges.map(merge => merge.0) == @merges.keys()
-  prove unsettled.map(merge => merge.0) == forms
-  prove unsettled.size == forms.size
-  prove every merge in unsettled { identical(@merges[merge.0], merge.1) }
-  prove every turn, merge in unsettled { merge.0 == forms[turn] }
-
-  for turn, (form, candidates) in unsettled {
-    invariant every other, shown in @merges {
-      if forms[..turn].has(other) {
-        is_given(@settled.get(other), decide(shown))
-      } else {
-        identical(@settled.get(other), (old @settled).get(other))
-      }
-    }
-
-    if decide(candidates) is some(value) { @settled[form] = :given(value) }
-  }
-}
-
-// Returns the forms of the merges that still have to be settled.
-pub fn Plan.unsettled(self) -> List<Text> {
-  claim every form: Text {
-    result.has(form) == (@merges.has(form) and not @settled.has(form))
-  }
-
-  claim result.all_distinct(form => form)
-
-  @merges.keys().filter(form => not @settled.has(form))
-}
-
-fn find_merges<V: Owned + Copy>(moves: [Move<V>]) -> Merges<V> {
-  proved require agree_on_values(moves)
-  proved require moves.all_distinct(move => move.spelling)
-  claim every form: Text { result.has(form) == meet_at(moves, form) }
-  claim every form, candidates in result { arrive_as(candidates, moves, form) }
-  claim every move in moves {
-    if result.get(move.new_form) is some(candidates) {
-      offers(candidates, move.spelling, move.value)
-    }
-  }
-
-  var merges: Merges<V> = Map()
-  groups = by_new_form(moves)
-  for form, arriving in groups {
-    invariant every done: Text {
-      merges.has(done) == (groups.has(done) and not _rest.has(done) and meet_at(moves, done))
-    }
-
-    invariant every done, candidates in merges { arrive_as(candidates, moves, done) }
-
-    if arriving.any(move => move.old_form != arriving[0].old_form) {
-      candidates = list_candidates(arriving)
-      proof candidates_arrive_as(candidates, arriving, moves, form)
-      merges[form] = candidates
-    }
-  }
-
-  merges
-}
-
-fn list_candidates<V: Owned + Copy>(arriving: [Move<V>]) -> List<Candidate<V>> {
-  proved require agree_on_values(arriving)
-  proved require arriving.size > 0 and arriving.all_distinct(move => move.spelling)
-  proved require every move in arriving { move.new_form == arriving[0].new_form }
-  claim arrive_as(result, arriving, arriving[0].new_form)
-  claim every move in arriving { offers(result, move.spelling, move.value) }
-
-  var candidates = Map<Text, Candidate<V>>()
-  for at, move in arriving {
-    invariant every done in arriving[..at] { candidates.has(done.old_form) }
-    invariant every form, candidate in candidates {
-      move_together(candidate.spellings, arriving[..at], form, arriving[0].new_form)
-    }
-
-    // A candidate has the value that all its entry's moves share.
-    invariant every other in arriving {
-      if candidates.get(other.old_form) is some(candidate) {
-        identical(candidate.value, other.value)
-      }
-    }
-
-    if edit candidates.get(move.old_form) is some(candidate) {
-      candidate.spellings.push(move.spelling)
-    } else {
-      candidates[move.old_form] = Candidate { spellings: [move.spelling], value: move.value }
-    }
-  }
-
-  // This moves the values, where values() would copy each a second time.
-  spec found = candidates
-  var listed = List<Candidate<V>>()
-  for (_, candidate) in candidates.into_list() { listed.push(candidate) }
-  proof listed_candidates_arrive(listed, found, arriving, arriving[0].new_form)
-  listed
-}
-
-fn find_splits<V: Owned + Copy>(moves: [Move<V>]) -> Splits<V> {
-  proved require agree_on_values(moves)
-  proved require moves.all_distinct(move => move.spelling)
-  claim every form: Text { result.has(form) == part_at(moves, form) }
-  claim every form, split in result { is_split_of(split, moves, form) }
-
-  var splits: Splits<V> = Map()
-  groups = by_old_form(moves)
-  for form, leaving in groups {
-    invariant every done: Text {
-      splits.has(done) == (groups.has(done) and not _rest.has(done) and part_at(moves, done))
-    }
-
-    invariant every done, split in splits { is_split_of(split, moves, done) }
-
-    if leaving.any(move => move.new_form != leaving[0].new_form) {
-      parts = list_parts(leaving)
-      proof parts_leave_as(parts, leaving, moves, form)
-      splits[form] = Split { value: leaving[0].value, parts }
-    }
-  }
-
-  splits
-}
-
-fn list_parts<V: Owned>(leaving: [Move<V>]) -> List<Part> {
-  proved require leaving.size > 0 and leaving.all_distinct(move => move.spelling)
-  proved require every move in leaving { move.old_form == leaving[0].old_form }
-  claim leave_as(result, leaving, leaving[0].old_form)
-  claim add_up(result, leaving, leaving[0].old_form)
-
-  by_new_form(leaving).map((form, moves) => make_part(form, moves))
-}
-
-fn make_part<V: Owned>(form: Str, moves: [Move<V>]) -> Part {
-  claim result.form == form and result.spellings == moves.map(move => move.spelling)
-  claim every known: History {
-    if every move in moves { known.get(move.spelling) == move.usage } { has_total(result, known) }
-  }
-
-  var total = 0
-  for at, move in moves {
-    invariant total == moves[..at].sum(done => done.usage.count)
-
-    total = history.add_uses(total, move.usage.count)
-  }
-
-  Part { form, spellings: moves.map(move => move.spelling), total }
-}
-
-// Whether the splits are at the same forms, and send the same spellings to the same new ones. Their
-// values and totals may differ.
-internal fn split_alike<V: Owned>(splits: Splits<V>, others: Splits<V>) -> Bool {
-  claim result == are_split_alike(splits, others)
-
-  others.all((form, _) => splits.has(form)) and splits.all((form, split) => {
-    others.get(form) is some(other) and groupings(split.parts) == groupings(other.parts)
-  })
-}
-
-fn groupings(parts: [Part]) -> List<(Str, [Text])> {
-  parts.map(part => (part.form[..], part.spellings[..]))
-}
 
 // The claims above are written in terms of these definitions.
 
