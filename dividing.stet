@@ -290,137 +290,3 @@ pub fn share_of<V: Owned>(divisions: Divisions<V>, old_form: Str, new_form: Str)
   shares = try divisions.get(old_form)
   shares.get(new_form)
 }
-
-// The claims above are written in terms of these definitions.
-
-// A split keeps its division if it's just as the user saw it, and is otherwise undivided.
-pub spec fn keeps_divisions<V: Owned + Equal>(earlier: Plan<V>, later: Plan<V>) -> Bool {
-  every form: Text {
-    if later.splits.get(form) == earlier.splits.get(form) {
-      identical(later.divided.get(form), earlier.divided.get(form))
-    } else {
-      not later.divided.has(form)
-    }
-  }
-}
-
-// A split waits if it was divided or waiting before, and is undivided now. Nothing else does.
-pub spec fn awaits_lost_divisions<V: Owned>(earlier: Plan<V>, later: Plan<V>) -> Bool {
-  every form: Text {
-    later.waiting_forms.has(form)
-      == ((earlier.divided.has(form) or earlier.waiting_forms.has(form))
-        and later.splits.has(form)
-        and not later.divided.has(form))
-  }
-}
-
-internal spec fn Plan.has_none_waiting(self) -> Bool {
-  every form: Text { not @waiting_forms.has(form) }
-}
-
-// The division gives each part the value in its position, or there's neither a division nor values.
-pub spec fn is_division<V: Owned>(
-  division: Map<Text, V>?,
-  parts: [Part],
-  answer: List<V>?,
-) -> Bool {
-  if answer is some(values) {
-    division is some(shares)
-      and values.size == parts.size
-      and every at, part in parts { identical(shares.get(part.form), some(values[at])) }
-  } else {
-    division is none
-  }
-}
-
-// The plan has the same steps, splits and spellings as before. Its candidates show its divisions,
-// so it still describes any map that it did. A split only stops waiting by being divided.
-spec fn Plan.is_revision_of(self, before: Plan<V>) -> Bool {
-  @steps == before.steps
-    and identical(@splits, before.splits)
-    and list_same_spellings(@merges, before.merges)
-    and (every form: Text {
-      @waiting_forms.has(form) == (before.waiting_forms.has(form) and not @divided.has(form))
-    })
-    and every entries: Entries<V> {
-      if share_no_spelling(entries) and describes(before, entries) { describes(self, entries) }
-    }
-}
-
-spec fn list_same_spellings<V: Owned>(merges: Merges<V>, others: Merges<V>) -> Bool {
-  merges.keys() == others.keys() and every form, was in others {
-    merges.get(form) is some(now)
-      and now.size == was.size
-      and every at, candidate in was { now[at].spellings == candidate.spellings }
-  }
-}
-
-spec fn have_distinct_parts<V: Owned>(splits: Splits<V>) -> Bool {
-  every _, split in splits { split.parts.all_distinct(part => part.form) }
-}
-
-// Each division is of one of the splits, and has a value for just its parts.
-spec fn are_divisions_of<V: Owned>(divisions: Divisions<V>, splits: Splits<V>) -> Bool {
-  every form, shares in divisions {
-    splits.get(form) is some(split) and covers(shares, split.parts)
-  }
-}
-
-spec fn covers<V: Owned>(shares: Map<Text, V>, parts: [Part]) -> Bool {
-  (every part in parts { shares.has(part.form) }) and every form, _ in shares {
-    any part in parts { part.form == form }
-  }
-}
-
-// One of the divided parts has this new form.
-spec fn is_joined<V: Owned>(divisions: Divisions<V>, form: Str) -> Bool {
-  any _, shares in divisions { shares.has(form) }
-}
-
-// The origins have just the spellings of the divided splits, each with a split that lists it.
-spec fn are_origins_of<V: Owned>(
-  origins: Map<Text, Text>,
-  splits: Splits<V>,
-  divisions: Divisions<V>,
-) -> Bool {
-  (every spelling, form in origins {
-    divisions.has(form)
-      and splits.get(form) is some(split)
-      and any part in split.parts { part.spellings.has(spelling) }
-  })
-    and every form, _ in divisions {
-      if splits.get(form) is some(split) {
-        every part in split.parts {
-          every spelling in part.spellings { origins.has(spelling) }
-        }
-      }
-    }
-}
-
-spec fn show_divisions<V: Owned>(
-  merges: Merges<V>,
-  before: Merges<V>,
-  origins: Map<Text, Text>,
-  divisions: Divisions<V>,
-) -> Bool {
-  every form, was in before {
-    merges.get(form) is some(now) and show_division(now, was, form, origins, divisions)
-  }
-}
-
-// The candidates are as they were, except that those with a share show it.
-spec fn show_division<V: Owned>(
-  now: [Candidate<V>],
-  was: [Candidate<V>],
-  form: Str,
-  origins: Map<Text, Text>,
-  divisions: Divisions<V>,
-) -> Bool {
-  now.size == was.size and every at, candidate in was {
-    now[at].spellings == candidate.spellings
-      and identical(
-        now[at].value,
-        share_for(candidate.spellings, form, origins, divisions) else candidate.value,
-      )
-  }
-}

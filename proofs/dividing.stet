@@ -138,6 +138,61 @@ proof fn joiners_show_values<V: Owned>(
   claim shows_values(merges, entries, steps, divided)
 }
 
+// These terms are only for the proofs, here and in dividing.stet.
+
+// One of the divided parts has this new form.
+spec fn is_joined<V: Owned>(divisions: Divisions<V>, form: Str) -> Bool {
+  any _, shares in divisions { shares.has(form) }
+}
+
+// The origins have just the spellings of the divided splits, each with a split that lists it.
+spec fn are_origins_of<V: Owned>(
+  origins: Map<Text, Text>,
+  splits: Splits<V>,
+  divisions: Divisions<V>,
+) -> Bool {
+  (every spelling, form in origins {
+    divisions.has(form)
+      and splits.get(form) is some(split)
+      and any part in split.parts { part.spellings.has(spelling) }
+  })
+    and every form, _ in divisions {
+      if splits.get(form) is some(split) {
+        every part in split.parts {
+          every spelling in part.spellings { origins.has(spelling) }
+        }
+      }
+    }
+}
+
+spec fn show_divisions<V: Owned>(
+  merges: Merges<V>,
+  before: Merges<V>,
+  origins: Map<Text, Text>,
+  divisions: Divisions<V>,
+) -> Bool {
+  every form, was in before {
+    merges.get(form) is some(now) and show_division(now, was, form, origins, divisions)
+  }
+}
+
+// The candidates are as they were, except that those with a share show it.
+spec fn show_division<V: Owned>(
+  now: [Candidate<V>],
+  was: [Candidate<V>],
+  form: Str,
+  origins: Map<Text, Text>,
+  divisions: Divisions<V>,
+) -> Bool {
+  now.size == was.size and every at, candidate in was {
+    now[at].spellings == candidate.spellings
+      and identical(
+        now[at].value,
+        share_for(candidate.spellings, form, origins, divisions) else candidate.value,
+      )
+  }
+}
+
 // A spelling has an origin just if its entry is divided, and then its part has a value.
 spec fn trace_entries<V: Owned>(
   origins: Map<Text, Text>,

@@ -1,85 +1,6 @@
-// Lemmas about plans. Most take what's known of some moves, and restate it for all the moves or for
-// the entries.
+// Lemmas about a plan that's been checked against a new one, or has all its merges settled.
 
 part of plans
-
-proof fn parts_leave_as<V: Owned>(parts: [Part], leaving: [Move<V>], moves: [Move<V>], form: Str) {
-  require leave_as(parts, leaving, form), add_up(parts, leaving, form)
-  require every move in leaving { is_among(move, moves) }
-  require every move in moves {
-    if move.old_form == form { is_among(move, leaving) }
-  }
-
-  claim leave_as(parts, moves, form)
-  claim add_up(parts, moves, form)
-}
-
-proof fn splits_show_parts<V: Owned>(
-  splits: Splits<V>,
-  moves: [Move<V>],
-  entries: Entries<V>,
-  steps: [Step],
-) {
-  require are_moves_of(moves, entries, steps)
-  require every form, split in splits { entries.has(form) and is_split_of(split, moves, form) }
-  claim shows_parts(splits, entries, steps)
-  claim shows_stakes(splits, entries)
-  claim have_distinct_parts(splits)
-}
-
-// Candidates that were found under different old forms have no spelling in common.
-proof fn listed_candidates_arrive<V: Owned>(
-  listed: [Candidate<V>],
-  found: Map<Text, Candidate<V>>,
-  moves: [Move<V>],
-  form: Str,
-) {
-  require listed.size == found.size,
-    every at, candidate in listed { identical(candidate, found.value_at(at)) }
-  require moves.all_distinct(move => move.spelling)
-  require every old_form, candidate in found {
-    move_together(candidate.spellings, moves, old_form, form)
-  }
-
-  require every move in moves {
-    if found.get(move.old_form) is some(candidate) { identical(candidate.value, move.value) }
-  }
-
-  claim arrive_as(listed, moves, form)
-
-  // A spelling has one move, so it tells which old form its candidate was found under.
-  prove every at, candidate in listed {
-    every move in moves {
-      if candidate.spellings.has(move.spelling) { move.old_form == found.key_at(at) }
-    }
-  }
-}
-
-proof fn candidates_arrive_as<V: Owned>(
-  candidates: [Candidate<V>],
-  arriving: [Move<V>],
-  moves: [Move<V>],
-  form: Str,
-) {
-  require arrive_as(candidates, arriving, form)
-  require every move in arriving { is_among(move, moves) }
-  require every move in moves {
-    if move.new_form == form { is_among(move, arriving) }
-  }
-
-  claim arrive_as(candidates, moves, form)
-}
-
-proof fn merges_show_no_extras<V: Owned>(
-  merges: Merges<V>,
-  moves: [Move<V>],
-  entries: Entries<V>,
-  steps: [Step],
-) {
-  require are_moves_of(moves, entries, steps)
-  require every form, candidates in merges { arrive_as(candidates, moves, form) }
-  claim shows_no_extras(merges, entries, steps, Map())
-}
 
 // Maps that are == may be in different orders, so the prover doesn't take this for granted.
 pub proof fn equal_plan_describes<V: Owned + Equal>(
@@ -163,5 +84,29 @@ pub proof fn equal_merges_list_joiners<V: Owned + Equal>(
     current.merges.get(form) is some(now)
       and now.size == candidates.size
       and every at, candidate in now { candidate.spellings == candidates[at].spellings }
+  }
+}
+
+// These terms are only for the proofs, here and in applying.stet.
+
+// The user has settled every merge that these entries would undergo.
+pub spec fn settles_merges<V: Owned>(plan: Plan<V>, entries: Entries<V>) -> Bool {
+  every form: Text {
+    if would_merge(entries, plan.steps, form) { plan.settled.has(form) }
+  }
+}
+
+// Moves from different entries only arrive at a form that has a choice.
+pub spec fn meet_only_where_settled<V: Owned>(
+  moves: [Move<V>],
+  settled: Map<Text, Choice<V>>,
+) -> Bool {
+  every one in moves {
+    every other in moves {
+      if one.new_form == other.new_form {
+        settled.has(one.new_form)
+          or (one.old_form == other.old_form and identical(one.value, other.value))
+      }
+    }
   }
 }
