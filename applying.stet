@@ -4,7 +4,7 @@ import ./entries { Entries, Entry, are_filed_by, share_no_spelling, total_count 
 import ./history { History }
 import ./moves { Move, list_moves }
 import ./normalization { Step, normalize }
-import ./plans { Choice, Divisions, Part, Plan, Splits, refresh_plan, share_of }
+import ./plans { Choice, Divisions, Part, Plan, Splits, replan_without_choices, part_value }
 
 pub type Refusal =
   // The map has changed, so that the plan no longer shows what would happen.
@@ -32,7 +32,10 @@ Refusal is Shown {
 // Refuses a plan unless it shows what would happen to these entries, and leaves nothing to decide.
 internal fn check_plan<V: Owned + Copy + Equal>(plan: Plan<V>, entries: Entries<V>) fails Refusal {
   proved require share_no_spelling(entries)
-  claim if refresh_plan(entries, plan) returns current { succeeds == is_ready(plan, current) }
+  claim if replan_without_choices(entries, plan) returns current {
+    succeeds == is_ready(plan, current)
+  }
+
   claim if succeeds {
     plan.has_none_waiting() and plans.settles_merges(plan, entries)
   }
@@ -42,7 +45,7 @@ internal fn check_plan<V: Owned + Copy + Equal>(plan: Plan<V>, entries: Entries<
 
   // The plan is compared with the entries themselves. A revision number would miss an edit made
   // through get, or a plan that came from a copy of the map.
-  current = refresh_plan(entries, plan)
+  current = replan_without_choices(entries, plan)
   for form, split in current.splits {
     if plan.divided.has(form) and split.value != split.value { fail :incomparable(form) }
   }
@@ -156,7 +159,7 @@ fn regroup<V: Owned + Copy>(
 
 // Returns the value that a spelling would have without a merge.
 fn own_value<V: Owned>(move: Move<V>, divided: Divisions<V>) -> read V {
-  share_of(divided, move.old_form, move.new_form) else move.value
+  part_value(divided, move.old_form, move.new_form) else move.value
 }
 
 // The claims above are written in terms of these definitions.
@@ -181,7 +184,7 @@ pub spec fn keeps_values<V: Owned>(before: Entries<V>, after: Entries<V>, plan: 
           now.value,
           plan.settled.get(normalize(plan.steps, spelling)),
           spelling,
-          share_of(plan.divided, old_form, normalize(plan.steps, spelling)) else was.value,
+          part_value(plan.divided, old_form, normalize(plan.steps, spelling)) else was.value,
         )
     }
   }

@@ -31,10 +31,10 @@ internal fn correct_spelling<V: Owned>(
   corrected: Str,
 ) fails Uncorrectable {
   // As a `proved require`, this would stop a user's proof that a lookup can't panic.
-  spec is_sound = are_filed_by(old entries, steps) and have_own_uses(old entries)
+  spec is_filed_with_own_uses = are_filed_by(old entries, steps) and have_own_uses(old entries)
   spec from = normalize(steps, spelling)
   spec to = normalize(steps, corrected)
-  claim if is_sound {
+  claim if is_filed_with_own_uses {
     succeeds
       == ((old entries).get(from) is some(was)
         and was.history.has(spelling)
@@ -47,9 +47,9 @@ internal fn correct_spelling<V: Owned>(
   }
 
   claim entries.size == (old entries).size and total_count(entries) == total_count(old entries)
-  claim if is_sound { have_own_uses(entries) }
+  claim if is_filed_with_own_uses { have_own_uses(entries) }
 
-  proof if is_sound {
+  proof if is_filed_with_own_uses {
     regrouping_shows_in_forms(entries, steps, spelling, corrected)
   }
 
@@ -68,7 +68,7 @@ internal fn correct_spelling<V: Owned>(
 
   history.correct(edit entry.history, spelling, corrected)
   if new_form != form and entries.swap_remove(form) is some(moved) { entries[new_form] = moved }
-  proof if is_sound {
+  proof if is_filed_with_own_uses {
     correction_keeps_own_uses(old entries, entries, from, to, spelling, corrected)
   }
 }

@@ -47,7 +47,7 @@ pub fn Plan.divide<V: Owned + Copy>(edit self, form: Str, take values: List<V>)
 
   split = @splits.get(form) else fail NoSuchSplit { name: form }
   var divisions: Divisions<V> = Map()
-  divisions[form] = share_out(form, split.parts, values)
+  divisions[form] = make_division(form, split.parts, values)
   @add_divisions(divisions)
 }
 
@@ -62,7 +62,7 @@ pub fn Plan.divide_with<V: Owned + Copy>(edit self, decide: fn(V, [Part]) -> Lis
   }
 
   // An earlier division is never replaced, and every other split gets just what decide returns.
-  claim every form, shares in old @divided { identical(@divided.get(form), some(shares)) }
+  claim every form, division in old @divided { identical(@divided.get(form), some(division)) }
   claim if succeeds {
     every form, split in @splits {
       (old @divided).has(form)
@@ -72,7 +72,7 @@ pub fn Plan.divide_with<V: Owned + Copy>(edit self, decide: fn(V, [Part]) -> Lis
 
   // It unsettles the merges that the newly divided parts join, and no other.
   claim every merged: Text {
-    if any form, shares in @divided { not (old @divided).has(form) and shares.has(merged) } {
+    if any form, division in @divided { not (old @divided).has(form) and division.has(merged) } {
       not @settled.has(merged)
     } else {
       identical(@settled.get(merged), (old @settled).get(merged))
@@ -93,7 +93,7 @@ pub fn Plan.divide_with<V: Owned + Copy>(edit self, decide: fn(V, [Part]) -> Lis
     }
 
     if not @divided.has(form) and decide(split.value, split.parts) is some(values) {
-      divisions[form] = share_out(form, split.parts, values)
+      divisions[form] = make_division(form, split.parts, values)
     }
   }
 
@@ -101,7 +101,7 @@ pub fn Plan.divide_with<V: Owned + Copy>(edit self, decide: fn(V, [Part]) -> Lis
 }
 
 // Pairs each part's form with its value.
-fn share_out<V: Owned>(form: Str, parts: [Part], take values: List<V>) -> Map<Text, V>
+fn make_division<V: Owned>(form: Str, parts: [Part], take values: List<V>) -> Division<V>
     fails WrongValueCount {
   proved require parts.all_distinct(part => part.form)
   claim succeeds == ((old values).size == parts.size)
@@ -113,16 +113,16 @@ fn share_out<V: Owned>(form: Str, parts: [Part], take values: List<V>) -> Map<Te
     fail WrongValueCount { name: form, parts: parts.size, values: values.size }
   }
 
-  var shares = Map<Text, V>()
+  var division = Division<V>()
   for at, value in take values {
     invariant every done in 0..at {
-      identical(shares.get(parts[done].form), some((old values)[done]))
+      identical(division.get(parts[done].form), some((old values)[done]))
     }
 
-    shares[parts[at].form] = value
+    division[parts[at].form] = value
   }
 
-  shares
+  division
 }
 
 // This takes many divisions at once, so that a merge that they all join is only looked through
@@ -147,7 +147,7 @@ fn Plan.add_divisions<V: Owned + Copy>(edit self, divisions: Divisions<V>) {
   origins = find_origins(@splits, divisions)
   joined = joined_merges(@merges, divisions)
   unsettle(edit @settled, joined)
-  show_shares(edit @merges, joined, origins, divisions)
+  revalue_merges(edit @merges, joined, origins, divisions)
   put_divisions(edit @divided, divisions)
   stop_waiting(edit @waiting_forms, divisions)
 
@@ -189,7 +189,7 @@ fn put_divisions<V: Owned + Copy>(edit divided: Divisions<V>, divisions: Divisio
     identical(divided.get(form), divisions.get(form) else (old divided).get(form))
   }
 
-  for form, shares in divisions { divided[form] = shares }
+  for form, division in divisions { divided[form] = division }
 }
 
 fn stop_waiting<V: Owned>(edit waiting: Set<Text>, divisions: Divisions<V>) {
@@ -223,8 +223,8 @@ fn joined_merges<V: Owned>(merges: Merges<V>, divisions: Divisions<V>) -> Set<Te
   }
 
   var joined = Set<Text>()
-  for _, shares in divisions {
-    for form, _ in shares {
+  for _, division in divisions {
+    for form, _ in division {
       if merges.has(form) { joined.add(form) }
     }
   }
@@ -233,7 +233,7 @@ fn joined_merges<V: Owned>(merges: Merges<V>, divisions: Divisions<V>) -> Set<Te
 }
 
 // Has each candidate that's a divided part show that part's value.
-fn show_shares<V: Owned + Copy>(
+fn revalue_merges<V: Owned + Copy>(
   edit merges: Merges<V>,
   joined: Set<Text>,
   origins: Map<Text, Text>,
@@ -241,52 +241,52 @@ fn show_shares<V: Owned + Copy>(
 ) {
   proved require every form, _ in merges { joined.has(form) or not is_joined(divisions, form) }
   claim merges.keys() == (old merges).keys()
-  claim show_divisions(merges, old merges, origins, divisions)
+  claim are_merges_revalued(merges, old merges, origins, divisions)
 
   for form in joined {
     invariant merges.keys() == (old merges).keys()
     invariant every other, was in old merges {
       merges.get(other) is some(now)
         and if joined.has(other) and not _rest.has(other) {
-          show_division(now, was, other, origins, divisions)
+          are_candidates_revalued(now, was, other, origins, divisions)
         } else {
           identical(now, was)
         }
     }
 
     if edit merges.get(form) is some(candidates) {
-      show_shares_in(edit candidates, form, origins, divisions)
+      revalue_candidates(edit candidates, form, origins, divisions)
     }
   }
 }
 
-fn show_shares_in<V: Owned + Copy>(
+fn revalue_candidates<V: Owned + Copy>(
   edit candidates: List<Candidate<V>>,
   form: Str,
   origins: Map<Text, Text>,
   divisions: Divisions<V>,
 ) {
-  claim show_division(candidates, old candidates, form, origins, divisions)
+  claim are_candidates_revalued(candidates, old candidates, form, origins, divisions)
 
   for edit candidate in candidates {
-    if share_for(candidate.spellings, form, origins, divisions) is some(share) {
-      candidate.value = share
+    if part_value_by_origin(candidate.spellings, form, origins, divisions) is some(value) {
+      candidate.value = value
     }
   }
 }
 
 // A candidate's spellings all come from one entry, so the first tells which.
-fn share_for<V: Owned>(
+fn part_value_by_origin<V: Owned>(
   spellings: [Text],
   form: Str,
   origins: Map<Text, Text>,
   divisions: Divisions<V>,
 ) -> read V? {
-  share_of(divisions, try origins.get(try spellings.first()), form)
+  part_value(divisions, try origins.get(try spellings.first()), form)
 }
 
 // Returns the value that was given to the part that goes from the one form to the other.
-pub fn share_of<V: Owned>(divisions: Divisions<V>, old_form: Str, new_form: Str) -> read V? {
-  shares = try divisions.get(old_form)
-  shares.get(new_form)
+pub fn part_value<V: Owned>(divisions: Divisions<V>, old_form: Str, new_form: Str) -> read V? {
+  division = try divisions.get(old_form)
+  division.get(new_form)
 }

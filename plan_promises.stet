@@ -54,7 +54,7 @@ spec fn shows_values<V: Owned>(
         offers(
           candidates,
           spelling,
-          share_of(divided, old_form, normalize(steps, spelling)) else entry.value,
+          part_value(divided, old_form, normalize(steps, spelling)) else entry.value,
         )
       }
     }
@@ -92,7 +92,7 @@ spec fn are_entries<V: Owned>(
 
   are_disjoint(candidates) and every candidate in candidates {
     any old_form, entry in entries {
-      identical(candidate.value, share_of(divided, old_form, form) else entry.value)
+      identical(candidate.value, part_value(divided, old_form, form) else entry.value)
         and are_bound_for(candidate.spellings, entry.history, steps, form)
     }
   }
@@ -195,15 +195,11 @@ pub spec fn is_given<V: Owned>(choice: Choice<V>?, answer: V?) -> Bool {
 // What dividing does.
 
 // The division gives each part the value in its position, or there's neither a division nor values.
-pub spec fn is_division<V: Owned>(
-  division: Map<Text, V>?,
-  parts: [Part],
-  answer: List<V>?,
-) -> Bool {
+pub spec fn is_division<V: Owned>(division: Division<V>?, parts: [Part], answer: List<V>?) -> Bool {
   if answer is some(values) {
-    division is some(shares)
+    division is some(given)
       and values.size == parts.size
-      and every at, part in parts { identical(shares.get(part.form), some(values[at])) }
+      and every at, part in parts { identical(given.get(part.form), some(values[at])) }
   } else {
     division is none
   }
@@ -233,13 +229,13 @@ spec fn list_same_spellings<V: Owned>(merges: Merges<V>, others: Merges<V>) -> B
 
 // Each division is of one of the splits, and has a value for just its parts.
 spec fn are_divisions_of<V: Owned>(divisions: Divisions<V>, splits: Splits<V>) -> Bool {
-  every form, shares in divisions {
-    splits.get(form) is some(split) and covers(shares, split.parts)
+  every form, division in divisions {
+    splits.get(form) is some(split) and covers(division, split.parts)
   }
 }
 
-spec fn covers<V: Owned>(shares: Map<Text, V>, parts: [Part]) -> Bool {
-  (every part in parts { shares.has(part.form) }) and every form, _ in shares {
+spec fn covers<V: Owned>(division: Division<V>, parts: [Part]) -> Bool {
+  (every part in parts { division.has(part.form) }) and every form, _ in division {
     any part in parts { part.form == form }
   }
 }

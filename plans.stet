@@ -25,8 +25,11 @@ pub type Merges<V: Owned> = Map<Text, List<Candidate<V>>>
 // The entries that would split, each under the form that it has now.
 pub type Splits<V: Owned> = Map<Text, Split<V>>
 
-// The splits that the user has divided, each with a value under the form of each of its parts.
-pub type Divisions<V: Owned> = Map<Text, Map<Text, V>>
+// The values that the user has given to a split's parts, each under its part's form.
+pub type Division<V: Owned> = Map<Text, V>
+
+// The divisions, each under the form of its split.
+pub type Divisions<V: Owned> = Map<Text, Division<V>>
 
 // How the user has settled a merge.
 pub type Choice<V: Owned> =

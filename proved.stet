@@ -96,13 +96,13 @@ pub fn plan_for_floats(map: SpellMap<F64>, steps: [Step]) -> Plan<F64> { map.pla
 // A spelling that's kept has exactly the value that it would have had without the merge, whenever
 // the plan was made. This is for floats, since == can't tell 0.0 from -0.0.
 pub fn keep_and_apply(edit map: SpellMap<F64>, take plan: Plan<F64>, spelling: Str) {
-  spec share = plans.share_of(
+  spec given = plans.part_value(
     (old plan).divided,
     (old map).form_of(spelling),
     normalize((old plan).steps, spelling),
   )
   claim if succeeds {
-    identical(map.get(spelling), share else (old map).get(spelling))
+    identical(map.get(spelling), given else (old map).get(spelling))
   }
 
   plan.keep(spelling)
@@ -119,7 +119,7 @@ pub fn apply_for_ints(edit map: SpellMap<Int>, plan: Plan<Int>) {
     }
   }
 
-  current = plans.refresh_plan(map.stored(), plan)
+  current = plans.replan_without_choices(map.stored(), plan)
   map.apply(plan)
   proof plans.equal_plan_describes(plan, current, entries)
 }

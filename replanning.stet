@@ -3,7 +3,8 @@
 part of plans
 
 // Makes a new plan for the same steps, with the divisions of those splits that haven't changed.
-internal fn refresh_plan<V: Owned + Copy + Equal>(
+// It settles no merge, and has no split waiting.
+internal fn replan_without_choices<V: Owned + Copy + Equal>(
   entries: Entries<V>,
   earlier: Plan<V>,
 ) -> Plan<V> {
@@ -18,16 +19,19 @@ internal fn refresh_plan<V: Owned + Copy + Equal>(
   plan
 }
 
-// Refreshes a plan, and then keeps the choices for those merges that haven't changed. A split that
-// has lost its division waits for another.
-internal fn remake_plan<V: Owned + Copy + Equal>(entries: Entries<V>, earlier: Plan<V>) -> Plan<V> {
+// Does the same, and also keeps the choices for those merges that haven't changed. A split that has
+// lost its division waits for another.
+internal fn replan_with_choices<V: Owned + Copy + Equal>(
+  entries: Entries<V>,
+  earlier: Plan<V>,
+) -> Plan<V> {
   proved require share_no_spelling(entries)
   claim result.steps == earlier.steps and describes(result, entries)
   claim shows_stakes(result.splits, entries)
   claim keeps_divisions(earlier, result) and keeps_choices(earlier, result)
   claim awaits_lost_divisions(earlier, result)
 
-  plan = refresh_plan(entries, earlier)
+  plan = replan_without_choices(entries, earlier)
   settled = earlier.settled.filter((form, _) => plan.merges.get(form) == earlier.merges.get(form))
   waiting = plan.splits.keys().filter(form => {
     earlier.waiting_forms.has(form) or (earlier.divided.has(form) and not plan.divided.has(form))

@@ -55,7 +55,7 @@ pub fn load_entries<V: Owned + Copy>(snapshot: Snapshot<V>) -> Entries<V> fails 
   // Every entry has been loaded, and no fault was found.
   prove lists_entries(snapshot.entries, entries) and is_undamaged(snapshot)
   proof flattened_total(snapshot.entries)
-  proof undamaged_entries_are_sound(snapshot.entries, entries, snapshot.uses)
+  proof loaded_entries_share_nothing(snapshot.entries, entries, snapshot.uses)
   entries
 }
 

@@ -5,7 +5,7 @@ import ./damage { Damage, is_undamaged }
 import ./entries { Entries, total_count }
 import ./history { Display, History, Usage, total_of }
 import ./normalization { Step }
-import ./plans { Plan, describes, make_plan, remake_plan, shows_stakes }
+import ./plans { Plan, describes, make_plan, replan_with_choices, shows_stakes }
 import ./restoring { load_entries }
 
 // A user can edit or build one, so these types promise nothing about what they hold.
@@ -57,7 +57,7 @@ pub fn Snapshot.replan<V: Owned + Copy + Equal>(self, earlier: Plan<V>) -> Plan<
     describes(result, saved) and shows_stakes(result.splits, saved)
   }
 
-  remake_plan(load_entries(self), earlier)
+  replan_with_choices(load_entries(self), earlier)
 }
 
 internal fn SavedSpelling.usage(self) -> Usage {

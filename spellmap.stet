@@ -12,7 +12,7 @@ import ./damage { is_undamaged }
 import ./entries { Entries, Entry, are_filed_by, have_own_uses, total_count, were_used_before }
 import ./history { Usage }
 import ./normalization
-import ./plans { describes, keeps_choices, make_plan, refresh_plan, remake_plan }
+import ./plans { describes, keeps_choices, make_plan, replan_with_choices, replan_without_choices }
 import ./restoring { are_grouped_by, differ_only_in_forms, load_entries, refile }
 import ./snapshots { are_oldest_first, lists_entries, save_entries }
 
@@ -282,13 +282,15 @@ pub fn SpellMap.replan<V: Owned + Copy + Equal>(self, earlier: Plan<V>) -> Plan<
   claim plans.keeps_divisions(earlier, result) and keeps_choices(earlier, result)
   claim plans.awaits_lost_divisions(earlier, result)
 
-  remake_plan(@entries, earlier)
+  replan_with_choices(@entries, earlier)
 }
 
 // Approves a plan, and switches to its steps. Each part of an undivided split gets a copy of the
 // value, but the plan is refused if that split is waiting.
 pub fn SpellMap.apply<V: Owned + Copy + Equal>(edit self, plan: Plan<V>) fails Refusal {
-  claim if refresh_plan(old @entries, plan) returns current { succeeds == is_ready(plan, current) }
+  claim if replan_without_choices(old @entries, plan) returns current {
+    succeeds == is_ready(plan, current)
+  }
 
   claim if fails { identical(self, old self) } else { @display == old @display }
   claim if succeeds { plan.has_none_waiting() and @steps == plan.steps }
@@ -342,7 +344,7 @@ pub fn SpellMap.snapshot<V: Owned + Copy>(self) -> Snapshot<V> {
   claim is_undamaged(result)
 
   entries = save_entries(@entries)
-  proof restoring.sound_entries_are_undamaged(entries, @entries, @next_use)
+  proof restoring.saved_entries_are_undamaged(entries, @entries, @next_use)
   Snapshot { steps: @steps, display: @display, uses: @next_use, entries }
 }
 
@@ -370,7 +372,8 @@ pub fn SpellMap.restore_with<V: Owned + Copy + Equal>(
   plan: Plan<V>,
 ) -> SpellMap<V> fails Damage | Refusal {
   claim (fails Damage(_)) == not is_undamaged(snapshot)
-  claim if load_entries(snapshot) returns saved and refresh_plan(saved, plan) returns current {
+  claim if load_entries(snapshot) returns saved
+      and replan_without_choices(saved, plan) returns current {
     succeeds == is_ready(plan, current)
   }
 

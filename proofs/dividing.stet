@@ -14,7 +14,7 @@ proof fn divided_plan_describes<V: Owned>(
   require after.merges.keys() == before.merges.keys()
   require are_divisions_of(divisions, before.splits),
     are_origins_of(origins, before.splits, divisions)
-  require show_divisions(after.merges, before.merges, origins, divisions)
+  require are_merges_revalued(after.merges, before.merges, origins, divisions)
   require every form: Text {
     identical(after.divided.get(form), divisions.get(form) else before.divided.get(form))
   }
@@ -60,7 +60,7 @@ proof fn divided_candidates_are_entries<V: Owned>(
   after: Divisions<V>,
 ) {
   require are_entries(was, form, entries, steps, before)
-  require show_division(now, was, form, origins, divisions)
+  require are_candidates_revalued(now, was, form, origins, divisions)
   require trace_entries(origins, divisions, entries, steps)
   require every other: Text {
     identical(after.get(other), divisions.get(other) else before.get(other))
@@ -76,8 +76,8 @@ proof fn divided_candidates_are_entries<V: Owned>(
   prove every at, candidate in now {
     every old_form, entry in entries {
       if are_bound_for(was[at].spellings, entry.history, steps, form)
-          and identical(was[at].value, share_of(before, old_form, form) else entry.value) {
-        identical(candidate.value, share_of(after, old_form, form) else entry.value)
+          and identical(was[at].value, part_value(before, old_form, form) else entry.value) {
+        identical(candidate.value, part_value(after, old_form, form) else entry.value)
       }
     }
   }
@@ -101,8 +101,8 @@ proof fn origins_are_entries<V: Owned>(
   // Each spelling of a divided entry is in one of its parts, and every part has a value.
   prove every form, entry in entries {
     every spelling, _ in entry.history {
-      if divisions.get(form) is some(shares) {
-        origins.has(spelling) and shares.has(normalize(steps, spelling))
+      if divisions.get(form) is some(division) {
+        origins.has(spelling) and division.has(normalize(steps, spelling))
       }
     }
   } by {
@@ -142,7 +142,7 @@ proof fn joiners_show_values<V: Owned>(
 
 // One of the divided parts has this new form.
 spec fn is_joined<V: Owned>(divisions: Divisions<V>, form: Str) -> Bool {
-  any _, shares in divisions { shares.has(form) }
+  any _, division in divisions { division.has(form) }
 }
 
 // The origins have just the spellings of the divided splits, each with a split that lists it.
@@ -165,19 +165,19 @@ spec fn are_origins_of<V: Owned>(
     }
 }
 
-spec fn show_divisions<V: Owned>(
+spec fn are_merges_revalued<V: Owned>(
   merges: Merges<V>,
   before: Merges<V>,
   origins: Map<Text, Text>,
   divisions: Divisions<V>,
 ) -> Bool {
   every form, was in before {
-    merges.get(form) is some(now) and show_division(now, was, form, origins, divisions)
+    merges.get(form) is some(now) and are_candidates_revalued(now, was, form, origins, divisions)
   }
 }
 
-// The candidates are as they were, except that those with a share show it.
-spec fn show_division<V: Owned>(
+// The candidates are as they were, except that each divided part has the value that it was given.
+spec fn are_candidates_revalued<V: Owned>(
   now: [Candidate<V>],
   was: [Candidate<V>],
   form: Str,
@@ -188,7 +188,7 @@ spec fn show_division<V: Owned>(
     now[at].spellings == candidate.spellings
       and identical(
         now[at].value,
-        share_for(candidate.spellings, form, origins, divisions) else candidate.value,
+        part_value_by_origin(candidate.spellings, form, origins, divisions) else candidate.value,
       )
   }
 }
@@ -202,8 +202,8 @@ spec fn trace_entries<V: Owned>(
 ) -> Bool {
   every form, entry in entries {
     every spelling, _ in entry.history {
-      if divisions.get(form) is some(shares) {
-        origins.get(spelling) == form and shares.has(normalize(steps, spelling))
+      if divisions.get(form) is some(division) {
+        origins.get(spelling) == form and division.has(normalize(steps, spelling))
       } else {
         not origins.has(spelling)
       }

@@ -21,7 +21,7 @@ pub proof fn equal_plan_describes<V: Owned + Equal>(
   prove every form, candidates in plan.merges {
     are_entries(candidates, form, entries, plan.steps, plan.divided)
   } by {
-    same_shares_are_entries(candidates, form, entries, plan.steps, current.divided, plan.divided)
+    same_divisions_are_entries(candidates, form, entries, plan.steps, current.divided, plan.divided)
   }
 
   prove shows_values(plan.merges, entries, plan.steps, plan.divided)
@@ -30,7 +30,7 @@ pub proof fn equal_plan_describes<V: Owned + Equal>(
   alike_splits_show_parts(plan.splits, current.splits, entries, plan.steps)
 }
 
-proof fn same_shares_are_entries<V: Owned>(
+proof fn same_divisions_are_entries<V: Owned>(
   candidates: [Candidate<V>],
   form: Str,
   entries: Entries<V>,

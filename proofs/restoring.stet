@@ -3,7 +3,7 @@
 
 part of restoring
 
-proof fn undamaged_entries_are_sound<V: Owned>(
+proof fn loaded_entries_share_nothing<V: Owned>(
   listed: [SavedEntry<V>],
   entries: Entries<V>,
   uses: Int,
@@ -55,7 +55,7 @@ proof fn lists_one_more<V: Owned>(
   claim lists_entries(listed[..at + 1], after)
 }
 
-pub proof fn sound_entries_are_undamaged<V: Owned>(
+pub proof fn saved_entries_are_undamaged<V: Owned>(
   listed: [SavedEntry<V>],
   entries: Entries<V>,
   uses: Int,
