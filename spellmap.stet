@@ -93,16 +93,12 @@ pub fn SpellMap.put(edit self, spelling: Str, take value: V) -> ignorable V? {
   claim @has_recorded(spelling, old self)
 
   form = @form_of(spelling)
-  var replaced: V? = none
-  if edit @entries.get(form) is some(entry) {
-    replaced = replace(edit entry.value, value)
-    history.record(edit entry.history, spelling, @next_use)
-  } else {
-    @entries[form] = Entry { history: history.start(spelling, @next_use), value }
+  if use_entry(edit @entries, edit @next_use, form, spelling) is some(at) {
+    return replace(edit @entries.value_at(at).value, value)
   }
 
-  @next_use = history.one_more(@next_use)
-  replaced
+  start_entry(edit @entries, edit @next_use, form, spelling, value)
+  none
 }
 
 // Records a use of the spelling and returns its entry's value, which can be changed in place. If
@@ -127,14 +123,9 @@ fn SpellMap.use_or_insert(edit self, spelling: Str, take value: V) -> Int {
   claim @has_recorded(spelling, old self)
 
   form = @form_of(spelling)
-  use_number = @next_use
-  @next_use = history.one_more(@next_use)
-  if @entries.position(form) is some(at) {
-    history.record(edit @entries.value_at(at).history, spelling, use_number)
-    return at
-  }
-
-  @entries.position_or_insert(form, Entry { history: history.start(spelling, use_number), value })
+  if use_entry(edit @entries, edit @next_use, form, spelling) is some(at) { return at }
+  start_entry(edit @entries, edit @next_use, form, spelling, value)
+  @entries.size - 1
 }
 
 // Records a use of a spelling without storing a value, as when someone searches for it. If it
@@ -144,10 +135,40 @@ pub fn SpellMap.record_use(edit self, spelling: Str) -> ignorable Bool {
   claim if result { @has_recorded(spelling, old self) } else { identical(self, old self) }
   claim every other: Text { identical(@get(other), (old self).get(other)) }
 
-  edit entry = @entries.get(@form_of(spelling)) else return false
-  history.record(edit entry.history, spelling, @next_use)
-  @next_use = history.one_more(@next_use)
-  true
+  use_entry(edit @entries, edit @next_use, @form_of(spelling), spelling) is not none
+}
+
+// Every use is recorded by use_entry, or else by start_entry. They're inline so that
+// get_or_insert's guard on the entry's position is proved without their having claims.
+
+// Records a use in the entry that has this form, if there is one, and returns its position.
+inline fn use_entry<V: Owned>(
+  edit entries: Entries<V>,
+  edit next_use: Int,
+  form: Str,
+  spelling: Str,
+) -> Int? {
+  at = try entries.position(form)
+  history.record(edit entries.value_at(at).history, spelling, take_use_number(edit next_use))
+  at
+}
+
+// Adds an entry with its first use, after all the others. No entry may have this form yet.
+inline fn start_entry<V: Owned>(
+  edit entries: Entries<V>,
+  edit next_use: Int,
+  take form: Text,
+  spelling: Str,
+  take value: V,
+) {
+  entry = Entry { history: history.start(spelling, take_use_number(edit next_use)), value }
+  _ = entries.put(form, entry)
+}
+
+inline fn take_use_number(edit next_use: Int) -> Int {
+  use_number = next_use
+  next_use = history.one_more(use_number)
+  use_number
 }
 
 // Removes the entry that a spelling reaches, with all of its spellings, and returns its value.
