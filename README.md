@@ -3,7 +3,7 @@ A Stet map that treats differently written keys as one, and still shows each key
 
 Add it to your project with `stet add PATH/TO/THIS/FOLDER local/spellmap`. If your limits ban opt-outs, also add the line `only deps/local.spellmap may use prelude.out_of_memory` to them.
 
-```stet
+```stet merging
 import local/spellmap { SpellMap }
 
 fn main() {
@@ -67,7 +67,7 @@ You may also divide a split. **If you don't, every part gets a copy of the value
 - `plan.waiting()` lists the forms of the splits that you have to divide again, in the plan's order. A fresh plan has none.
 
 This divides a tally:
-```stet
+```stet dividing
 import local/spellmap { SpellMap }
 
 fn main() {
@@ -96,7 +96,7 @@ If a part joins a merge, its candidate shows the value that you gave it, and `ke
 
 ## Saving and restoring
 The package touches no files, so keep the JSON wherever you like. Each run of this program carries on from the last:
-```stet
+```stet saving
 import io
 import json
 import local/spellmap { Snapshot, SpellMap }
@@ -127,7 +127,7 @@ They need values that can be copied. Only `replan` and `restore_with` need `==`,
 
 ### The JSON form
 A snapshot is plain data that you can read, edit or build. `Snapshot`, `SavedEntry` and `SavedSpelling` have the same fields as the JSON, which later releases will go on reading. The first run above writes this, without the whitespace:
-```json
+```json saved_json
 {
   "steps": ["trim", "fold_case"],
   "display": "latest",
@@ -150,7 +150,7 @@ A snapshot is plain data that you can read, edit or build. `Snapshot`, `SavedEnt
 - Every member has to be there, except a `value` that's none.
 
 It's a saved type (`stet doc SCHEMAS`), so a program that writes or reads it runs `stet accept` before a release. A value whose type has a `version` is written with it, and upgraded when it's read, on one condition. **If you keep the snapshot inside a record of your own, mark that record as saved too:**
-```stet
+```stet record
 data App { items: Snapshot<Item> }
 App is Json { is_saved = true }
 ```
@@ -173,7 +173,7 @@ Damage is reported first. A `Damage` gives one of the snapshot's faults, and the
 | `:negative_uses`, `:counts_exceed_uses` | `uses` is negative, or the counts add up to more. |
 
 `NeedsPlan` means that the snapshot's steps would merge or split its entries. That can happen if you've edited the steps or imported old data, or if a step has changed between releases. Make a plan, settle and divide as you would for a map, and restore with it:
-```stet
+```stet importing
 import local/spellmap { SavedEntry, SavedSpelling, Snapshot, SpellMap }
 
 fn main() {
@@ -195,7 +195,7 @@ Saving a million spellings as JSON and restoring them took about two seconds. Pl
 
 ## Correcting a spelling
 Give `map.correct` the exact text that was recorded, and the text that it should have been:
-```stet
+```stet correcting
 import local/spellmap { SpellMap }
 
 fn main() {
@@ -270,7 +270,7 @@ Correcting a million spellings took about a second, whether they were in a milli
 Your program can rely on these rules, in a claim of its own or to show that it can't panic, as with `tags.key("Go") else panic("it was just put")`. Your release then proves some of the package's claims again, for your type of value. The first time, that takes a minute or two if the program makes plans.
 
 **Keep such a lookup in a short function, and do the same for a write through `get` or `get_or_insert`,** wherever that is in your program. Late in a function that makes many other calls on the map, the prover may give up on either. The release then calls your lookup "unproved", or says that your function doesn't preserve a claim of SpellMap's. Move those lines into a function of their own:
-```stet
+```stet relying
 must not panic
 
 import local/spellmap { SpellMap }
@@ -308,4 +308,4 @@ A program that makes every call has been released with integers, floats, texts, 
 - That planning, applying and correcting don't stop the program when the map is full.
 - The names in the JSON form, that a member with any other name is refused, and JSON for values other than Int, including their versions.
 
-normalization.tests tries the steps for spaces, punctuation, case and accents on all of Unicode. tests/model.tests compares the package with a slow model, and tests/sessions.tests does so for any order of settling, dividing, editing and replanning. Both correct spellings and save and restore the map along the way, and tests/snapshot_model.tests tries edited and arbitrary snapshots. test/large.stet, test/large_snapshots.stet and test/large_corrections.stet try it at size. test/as_a_user.sh adds it to a new project, and there runs the examples above and maps of other types. test/versions.sh upgrades a value that was saved inside a user's record. test/releasing.sh releases programs that rely on a rule, and slow/releasing.sh does so with every call and several types.
+normalization.tests tries the steps for spaces, punctuation, case and accents on all of Unicode. tests/model.tests compares the package with a slow model, and tests/sessions.tests does so for any order of settling, dividing, editing and replanning. Both correct spellings and save and restore the map along the way, and tests/snapshot_model.tests tries edited and arbitrary snapshots. test/large.stet, test/large_snapshots.stet and test/large_corrections.stet try it at size. test/examples.sh, test/saving.sh and test/value_types.sh add it to a new project, and there run the examples above and maps of other types. test/versions.sh upgrades a value that was saved inside a user's record. test/releasing.sh releases programs that rely on a rule, and slow/releasing.sh does so with every call and several types.

@@ -3,7 +3,7 @@
 pub module
 
 // No guard's proof may rest on a claim. Each user's release would then have to prove the claims for
-// its own values, and those that go by == aren't true of floats. test/as_a_user.sh checks this.
+// its own values, and those that go by == aren't true of floats. test/value_types.sh checks this.
 must not panic
 
 import ./applying { carry_out, check_plan, invents_nothing, is_ready, keeps_values }

@@ -4,15 +4,7 @@
 # afresh for its own type, so this catches a proof that's only just found.
 #
 # Run it from the package's top. With nothing cached, it takes about a minute for each type.
-set -eu
-
-package=$PWD
-work=$(mktemp -d)
-trap 'rm -rf "$work"' EXIT
-
-quietly() {
-  stet "$@" > "$work/report" 2>&1 || { cat "$work/report"; exit 1; }
-}
+. test/support/user_project.sh
 
 cat > "$work/program" <<'END'
 must not panic
@@ -69,19 +61,16 @@ END
 
 # A call that's added to the package has to be added here.
 for name in $(sed -nE 's/^pub fn (SpellMap|Plan|Snapshot)\.([a-z_]+).*/\2/p' ./*.stet); do
-  grep -qF ".$name(" "$work/program" || { echo "the program doesn't call $name"; exit 1; }
+  grep -qF ".$name(" "$work/program" || fail "the program doesn't call $name"
 done
 
-quietly new "$work/user" tool empty
-cd "$work/user"
-quietly add "$package" local/spellmap
+enter_new_project
 
 # Takes the declaration of the values' type, and a value.
 release_for() {
   echo "$1"
   { cat "$work/program"; printf '\n%s\n\nfn sample() -> Value { %s }\n' "$1" "$2"; } > src/main.stet
-  quietly release
-  [ "$(out/main)" = "Go" ]
+  expect_release "Go"
 }
 
 release_for 'type Value = Int' '1'

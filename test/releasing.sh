@@ -1,26 +1,15 @@
 #!/bin/sh
 # Releases programs that rely on a proved rule, and so have to prove some of the package's claims
 # again. slow/releasing.sh does that for every call, and for other types of value.
-set -eu
-
-package=$PWD
-work=$(mktemp -d)
-trap 'rm -rf "$work"' EXIT
-
-quietly() {
-  stet "$@" > "$work/report" 2>&1 || { cat "$work/report"; exit 1; }
-}
+. test/support/user_project.sh
 
 # Releases the program on standard input, which has to print "Go".
 release() {
   cat > src/main.stet
-  quietly release
-  [ "$(out/main)" = "Go" ]
+  expect_release "Go"
 }
 
-quietly new "$work/user" tool empty
-cd "$work/user"
-quietly add "$package" local/spellmap
+enter_new_project
 
 correcting='tags.correct("Go", "GO")'
 applying='tags.apply(tags.plan([:fold_case]))'
@@ -41,8 +30,8 @@ END
 done
 
 # README.md's example of keeping each lookup and write in a short function.
-awk '/^### Relying on a rule/ { found = 1 } found && /^```/ { if (inside++) exit; next } inside' \
-  "$package/README.md" | release
+readme_block relying > "$work/example"
+release < "$work/example"
 
 release <<'END'
 import local/spellmap { SpellMap }

@@ -1,17 +1,9 @@
 #!/bin/sh
 # Saves a price in dollars, inside a record that's declared as README.md shows. A second version of
 # the program, whose prices are in cents, then reads it.
-set -eu
+. test/support/user_project.sh
 
-package=$PWD
-work=$(mktemp -d)
-trap 'rm -rf "$work"' EXIT
-
-quietly() {
-  stet "$@" > "$work/report" 2>&1 || { cat "$work/report"; exit 1; }
-}
-
-record=$(grep -E '^(data )?App ' README.md) || { echo "README.md shows no such record"; exit 1; }
+record=$(readme_block record)
 
 # Makes a program of that record and the code on standard input, and accepts its saved types.
 write_program() {
@@ -28,9 +20,7 @@ END
   quietly accept
 }
 
-quietly new "$work/user" tool empty
-cd "$work/user"
-quietly add "$package" local/spellmap
+enter_new_project
 
 write_program <<'END'
 data Item is Json { price: u32 }
@@ -69,5 +59,5 @@ END
 # The first run reads the old version, and the second reads what the first saved.
 for run in first second; do
   prices=$(stet run)
-  [ "$prices" = "300 300" ] || { echo "the $run run read $prices"; exit 1; }
+  [ "$prices" = "300 300" ] || fail "the $run run read $prices"
 done
