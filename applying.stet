@@ -87,7 +87,7 @@ fn groupings(parts: [Part]) -> List<(Str, [Text])> {
 }
 
 // Returns the entries that a checked plan leads to. They keep a map's own claims whatever the plan,
-// so a user's release can prove those without knowing what == does to its values.
+// as a user's release needs (AGENTS.md).
 internal fn carry_out<V: Owned + Copy>(plan: Plan<V>, entries: Entries<V>) -> Entries<V> {
   claim are_filed_by(result, plan.steps) and invents_nothing(entries, result)
   claim if share_no_spelling(entries) { total_count(result) == total_count(entries) }

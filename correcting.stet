@@ -30,7 +30,7 @@ internal fn correct_spelling<V: Owned>(
   spelling: Str,
   corrected: Str,
 ) fails Uncorrectable {
-  // As a `proved require`, this would stop a user's proof that a lookup can't panic.
+  // A user's release needs this not to be a `proved require` (AGENTS.md).
   spec is_filed_with_own_uses = are_filed_by(old entries, steps) and have_own_uses(old entries)
   spec from = normalize(steps, spelling)
   spec to = normalize(steps, corrected)

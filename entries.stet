@@ -31,8 +31,8 @@ pub spec fn were_used_before<V: Owned>(entries: Entries<V>, use_number: Int) -> 
   }
 }
 
-// Every spelling has been used, and has use numbers from 0 up that no other spelling has. This
-// isn't opaque, since a user who changes a value in place has to prove it again, without any steps.
+// Every spelling has been used, and has use numbers from 0 up that no other spelling has. A user's
+// release needs this not to be opaque (AGENTS.md).
 pub spec fn have_own_uses<V: Owned>(entries: Entries<V>) -> Bool {
   every _, entry in entries {
     every spelling, usage in entry.history {

@@ -124,8 +124,9 @@ pub fn apply_for_ints(edit map: SpellMap<Int>, plan: Plan<Int>) {
   proof plans.equal_plan_describes(plan, current, entries)
 }
 
-// Replanning never turns a split that was divided into one whose value is copied, whatever happens
-// to the map before or after.
+// Once a plan is replanned and applied, each form that was divided is still divided or has no
+// split. This goes by forms, so it says nothing of an entry that got a new form in between. That
+// split is undivided, and its value is copied.
 pub fn replan_and_apply(
   edit map: SpellMap<Int>,
   seen: SpellMap<Int>,

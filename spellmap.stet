@@ -2,8 +2,8 @@
 
 pub module
 
-// No guard's proof may rest on a claim. Each user's release would then have to prove the claims for
-// its own values, and those that go by == aren't true of floats. test/value_types.sh checks this.
+// A user's release proves parts of this package again, which limits how its guards, claims and
+// proofs may be written. Before you change one, read "What a user's release needs" in AGENTS.md.
 must not panic
 
 import ./applying { carry_out, check_plan, invents_nothing, is_ready, keeps_values }
@@ -138,8 +138,7 @@ pub fn SpellMap.record_use(edit self, spelling: Str) -> ignorable Bool {
   use_entry(edit @entries, edit @next_use, @form_of(spelling), spelling) is not none
 }
 
-// Every use is recorded by use_entry, or else by start_entry. They're inline so that
-// get_or_insert's guard on the entry's position is proved without their having claims.
+// Every use is recorded by use_entry, or else by start_entry. AGENTS.md says why they're inline.
 
 // Records a use in the entry that has this form, if there is one, and returns its position.
 inline fn use_entry<V: Owned>(
@@ -336,7 +335,7 @@ pub fn SpellMap.apply<V: Owned + Copy + Equal>(edit self, plan: Plan<V>) fails R
   // No spelling is forgotten or made up, and neither is when or how often it was used.
   claim every spelling: Text { @usage(spelling) == (old self).usage(spelling) }
 
-  // This follows from that, but a user's proof that a lookup can't panic doesn't find the way.
+  // This follows from that, but a user's release needs it (AGENTS.md).
   claim every spelling: Text {
     (old self).usage(spelling) is none or @key(spelling) is not none
   }
