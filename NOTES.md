@@ -19,14 +19,12 @@ Neither SPEC.md nor README.md gives these.
 
 **Spellings and steps**
 - If several spellings are the most frequent, the one that was seen first is displayed.
-- Any text is a spelling. Those that normalize to the empty text share an entry like any other.
 - Storing under a spelling of a removed entry starts a new history.
 - A `:replace` or `:substitute` step with nothing to look for changes nothing.
 - A code point in the ranges of accents counts as one even if Unicode hasn't assigned it yet, so that its form won't change when it does.
 - Correcting a text to itself is refused like any other correction if the text isn't a recorded spelling.
 
 **Plans**
-- A plan only covers spellings that were recorded. One that was only looked up may reach another entry afterward, or none.
 - A plan lists its merges, splits, candidates, parts and spellings oldest first.
 - A merge of equal values has to be settled. Two tallies of 1 may have to become 2.
 - Settling a merge again replaces the earlier choice. Settling one that isn't in the plan fails with `NoSuchMerge`.

@@ -1,8 +1,16 @@
 # spellmap
-A Stet map that treats differently written keys as one, and still shows each key as someone wrote it. You describe the normalization as a list of steps. To change it later, you get a plan of merges and splits to approve. A snapshot keeps a map for a later run.
+People type the same label in many ways, such as "sci-fi", "Sci-Fi" and " SCI-FI", and still expect to see it as they wrote it. This Stet package gives you a map that treats those *spellings* as one key, and always shows the key as someone spelled it.
 
-Add it to your project with `stet add PATH/TO/THIS/FOLDER local/spellmap`. If your limits ban opt-outs, also add the line `only deps/local.spellmap may use prelude.out_of_memory` to them.
+You say what counts as the same with a *normalization*, which is a list of steps such as trimming and folding case. The steps turn each spelling into its *form*, and spellings with the same form share an entry. If you change the steps later, the map first gives you a *plan* of the entries that would merge or split, so that no value is lost without your approval. You can also save a map for a later run, and correct a spelling that was typed badly.
 
+## Getting started
+Make a project and add the package to it. Write the path of this folder in place of PATH/TO/SPELLMAP.
+```sh new_project
+stet new tags tool empty
+cd tags
+stet add PATH/TO/SPELLMAP local/spellmap
+```
+Replace src/main.stet with this program. It counts some tags, and then changes the normalization so that punctuation no longer matters.
 ```stet merging
 import local/spellmap { SpellMap }
 
@@ -15,10 +23,28 @@ fn main() {
   plan.settle_with(candidates => candidates.sum(candidate => candidate.value))
   tags.apply(plan)
 
-  for tag in tags.items() { Console.print("{tag.key}: {tag.value}") }  // Sci-Fi: 4
+  for tag in tags.items() { Console.print("{tag.key}: {tag.value}") }
 }
 ```
-demo/main.stet is a longer example, which prints its plans.
+Run it. The two tallies have become one, which is shown under its most frequent spelling.
+```console merging_runs
+$ stet run
+Sci-Fi: 4
+```
+You can run each of the programs below in the same way, and demo/main.stet is a longer one that prints its plans.
+
+## What's proved and what's only tested
+These rules are proved for maps of Int, and those about plans and snapshots are mostly proved for F64 too.
+- Two spellings reach the same entry exactly when they have the same form.
+- The key that you're shown is a spelling that you supplied for that entry. It's the first, the latest or the most frequent, as you asked.
+- A plan shows every merge and every split of the recorded spellings. Applying it forgets no spelling, and only discards a value if you've settled its merge or divided its split.
+- Every snapshot that you take restores to a map with the same values, spellings and counts.
+- A correction changes no value, and never merges or splits entries.
+- The package never panics, though it stops the program if it runs out of room.
+
+What each step does to a text is only tested, and so are the order of a plan's lists and the names in the JSON. It's also only tested that each part of a divided split gets the value that you gave it, and that a plan isn't refused as stale when the map hasn't changed. [The proofs and tests in full](#the-proofs-and-tests-in-full) has both lists, and says where the proofs stop.
+
+The rest of this page is for reference. It covers [the map](#the-map), [the steps](#steps), [changing the normalization](#changing-the-normalization), [saving](#saving-and-restoring) and [correcting a spelling](#correcting-a-spelling).
 
 ## The map
 | Call | What it does |
@@ -35,10 +61,15 @@ demo/main.stet is a longer example, which prints its plans.
 | `items()`, `size()` | Return each entry's `key` and `value`, oldest first, and the number of entries. |
 | `form_of(spelling)` | Returns the normalized form. `normalize(steps, spelling)` does that without a map. |
 
+**Labels that normalize to nothing share one entry.** Any text is a spelling, and the empty text is a form like any other. Under `:remove_punctuation`, storing under "#" replaces the value of "???". If you don't want that, check whether `form_of` is empty before you store.
+
 Storing, looking up and correcting go by hash, and `key` looks through one entry's spellings. Planning and applying each visit every spelling, which took under two seconds in all for half a million. `keep` and `divide` look through the merges that they affect, so if thousands of splits join one merge, use `divide_with`, which looks through it once.
 
 ## Steps
-Each runs once, in the order given, so put `:trim` after any step that can leave a space at an end.
+Each step runs once, in the order given, and the order matters.
+- **Put `:fold_case` after `:nfkc` and `:remove_accents`.** Under `[:fold_case, :nfkc]`, "™" has the form "TM", which "tm" doesn't reach. Under `[:fold_case, :remove_accents]`, "ᾳ" has the form "αι", and not "α".
+- **Put `:trim` after any step that can leave a space at an end.**
+- **`:trim` leaves a byte-order mark and a zero-width space,** which Unicode doesn't count as whitespace. So a pasted label can look just like another and not reach its entry. To remove both, put `:substitute("\u{feff}\u{200b}", "")` before `:trim`.
 
 | Step | What it does |
 |-|-|
@@ -55,12 +86,16 @@ Each runs once, in the order given, so put `:trim` after any step that can leave
 - `plan.merges` maps a new form to the candidates that would collide there, each with its `spellings` and `value`.
 - `plan.splits` maps a current form to its entry's `value` and the `parts` that it would split into. Each part has its `form`, its `spellings` and the `total` of their counts.
 
+**A plan only covers the spellings that were recorded.** Any other spelling may reach another entry afterward, or none, even if the plan is empty. Say that you fold case, and store under "re-sign" and "RESIGN". A plan for just `:remove_punctuation` has no merge or split, yet it sends a lookup of "RE-SIGN" from the first entry to the second.
+
+### Settling merges
 You have to settle every merge, and `plan.unsettled()` lists the forms that are left. `plan.settled` shows each choice, as `:kept(spelling)` or `:given(value)`.
 - `plan.keep(spelling)` keeps the value that this spelling has when the plan is applied.
 - `plan.settle(form, value)` gives the merged entry any value.
 - `plan.settle_with(decide)` asks your function about each unsettled merge. It returns a value, or none to skip it.
 
-You may also divide a split. **If you don't, every part gets a copy of the value** that the entry has when you apply the plan, so a tally is then counted in each.
+### Dividing splits
+You may divide a split. **If you don't, every part gets a copy of the value** that the entry has when you apply the plan, so a tally is then counted in each.
 - `plan.divide(form, values)` gives one value to each part, in the plan's order, and replaces any earlier division. It fails with `NoSuchSplit` or `WrongValueCount`, and then changes nothing.
 - `plan.divide_with(decide)` asks your function about each undivided split, with its value and its parts. It returns their values, or none to skip it. If any answer has the wrong number, the call fails and changes nothing.
 - `plan.divided` maps the form of each divided split to its values, each under its part's form.
@@ -74,25 +109,35 @@ fn main() {
   var words = SpellMap<Int>.new([:fold_case])
   for typed in ["polish", "Polish", "polish"] { words.get_or_insert(typed, 0) += 1 }
 
-  // Each tally recorded one use, so a part's total is its share. Undivided, both would have 3.
+  // Each tally recorded one use, so a part's total is its tally. Undivided, both would have 3.
   var plan = words.plan([])
   plan.divide_with((_, parts) => parts.map(part => part.total))
   words.apply(plan)
 
-  for word in words.items() { Console.print("{word.key}: {word.value}") }  // polish: 2, Polish: 1
+  for word in words.items() { Console.print("{word.key}: {word.value}") }
 }
+```
+```console dividing_runs
+$ stet run
+polish: 2
+Polish: 1
 ```
 If a part joins a merge, its candidate shows the value that you gave it, and `keep` keeps that. So dividing a split unsettles the merges that its parts join, and it saves work to divide first.
 
+### Applying a plan
 `map.apply(plan)` approves the plan. It needs values that can be copied and compared with `==`. It may fail with the first `Refusal` that applies:
 - `:incomparable(form)` means that a value in that merge, or the value of that divided split, doesn't equal itself, as a NaN doesn't. Replace it in the map first, or divide again if you gave it to a part.
 - `:stale` means that the map has changed in a way that alters the merges or splits. A split's value and totals only count once you've divided it, and other changes are fine. `map.replan(plan)` returns a new plan, with your divisions and choices for the splits and merges that haven't changed.
 - `:waiting(forms)` lists the splits that you have to divide again.
 - `:unsettled(forms)` lists the merges that you haven't settled.
 
+**An old plan can undo a newer normalization.** A plan replaces all of the map's steps, and applying another plan doesn't make it stale unless that alters its merges or splits. If you plan for `[:trim]`, apply a plan for `[:fold_case]` and then apply the first, case is no longer folded.
+
 **If replanning drops a division, and there's still a split at that form, the split waits.** It goes on waiting until you divide it, or a replan finds no split there. Otherwise it counts as undivided, so `divide_with` asks about it, and leaves it waiting if you skip it. If you do want copies, give them as the values.
 
-**A value that you give stands even over a later edit that `==` can't see,** such as a new order in a Set, or a change to a field that your own `equals` ignores. That edit doesn't make the plan stale, so `apply` overwrites it. This goes for a division, and for `settle_with` even if your function returns a candidate's value. Use `keep` to have the value as it is when you apply the plan.
+**A split is known by its form, and waiting goes by that.** Its entry may get a new form after you've divided it, as when you apply another plan or restore a snapshot whose forms are out of date. Replanning then leaves the split undivided but not waiting, so its value is copied unless you divide it again.
+
+**A value that you give stands even over a later edit that `==` can't see,** such as 0.0 becoming -0.0, a new order in a Set, or a change to a field that your own `equals` ignores. That edit doesn't make the plan stale, so `apply` overwrites it. This goes for a division, and for `settle_with` even if your function returns a candidate's value. Use `keep` to have the value as it is when you apply the plan.
 
 ## Saving and restoring
 The package touches no files, so keep the JSON wherever you like. Each run of this program carries on from the last:
@@ -111,8 +156,19 @@ fn main() {
   for typed in ["Go", "GO", "Go"] { tags.get_or_insert(typed, 0) += 1 }
   io.save("tags.json", json.encode(tags.snapshot()))
 
-  for tag in tags.items() { Console.print("{tag.key}: {tag.value}") }  // Go: 3, and next time Go: 6
+  for tag in tags.items() { Console.print("{tag.key}: {tag.value}") }
 }
+```
+A new project isn't allowed to touch files, so this doesn't build until the limits in package.stet let it edit tags.json. This command adds that to them:
+```sh saving_setup
+stet needs src/main.stet --fix
+```
+Then run it twice:
+```console saving_runs
+$ stet run
+Go: 3
+$ stet run
+Go: 6
 ```
 **Load with `json.decode_saved`.** It refuses JSON that has a member it doesn't know, at any depth, so this program then stops and leaves the file as it was. `json.decode` would skip that member, and the next save would erase it. It could be a field that a newer version of your program added to the values, or an optional `value` that was mistyped.
 
@@ -188,8 +244,12 @@ fn main() {
   plan.keep("TEA")
   drinks = SpellMap.restore_with(snapshot, plan)
 
-  for drink in drinks.items() { Console.print("{drink.key}: {drink.value}") }  // Tea: 7
+  for drink in drinks.items() { Console.print("{drink.key}: {drink.value}") }
 }
+```
+```console importing_runs
+$ stet run
+Tea: 7
 ```
 Saving a million spellings as JSON and restoring them took about two seconds. Planning and restoring with a plan took about five.
 
@@ -203,10 +263,16 @@ fn main() {
   for typed in ["jAVASCRIPT", "Rust", "javascript"] { tags.get_or_insert(typed, 0) += 1 }
 
   tags.correct("jAVASCRIPT", "JavaScript")
-  tags.correct("RUST", "rust") catch e { Console.print("{e}") }  // "RUST" isn't a recorded spelling
+  tags.correct("RUST", "rust") catch e { Console.print("{e}") }
 
-  for tag in tags.items() { Console.print("{tag.key}: {tag.value}") }  // JavaScript: 2, Rust: 1
+  for tag in tags.items() { Console.print("{tag.key}: {tag.value}") }
 }
+```
+```console correcting_runs
+$ stet run
+"RUST" isn't a recorded spelling
+JavaScript: 2
+Rust: 1
 ```
 - The new text takes the old one's place, with its count and its first and latest uses. Using the old text again starts a new count.
 - If the entry already has the new text, the two become one spelling. Their counts add up, and it has the earlier first use and the later latest use. Correcting a spelling to itself changes nothing.
@@ -225,7 +291,8 @@ A correction that's refused changes nothing, and fails with the first `Uncorrect
 
 Correcting a million spellings took about a second, whether they were in a million entries or in one.
 
-## What's proved
+## The proofs and tests in full
+### What's proved
 **Storing and looking up**
 - A value that you `put` is reached by exactly the spellings with the same normalized form. `put`, `get_or_insert`, `record_use` and `remove` leave the other entries' values and spellings alone.
 - `get_or_insert` lends the entry's own value, or the one that you gave if the entry is new. What you write there, or through `get`, changes that entry's value and no other.
@@ -264,7 +331,25 @@ Correcting a million spellings took about a second, whether they were in a milli
 - The old text is no longer recorded, and the new one has its count and its first and latest uses. If it was recorded already, it has the sum of the counts, the earlier first use and the later latest use. No other spelling's count or use numbers change.
 - All the rules for a map hold for a corrected one.
 
-**The package never panics,** and has no unproved guards, so code under `must not panic` can call it. But it stops the program if it runs out of memory, or if you record a use in a full map. That's why `stet needs` lists the opt-out `out_of_memory`.
+**The package never panics,** and has no unproved guards, so code under `must not panic` can call it. But it stops the program if it runs out of memory, or if you record a use in a full map. That's why `stet needs` lists the opt-out `out_of_memory`. If your limits ban opt-outs, add the line `only deps/local.spellmap may use prelude.out_of_memory` to them.
+
+### Where the proofs stop
+- The rules above are proved for maps of Int, and those about a map's `plan`, `keep`, `divide`, `apply`, `snapshot`, `restore` and `restore_with` for F64 too, where `==` can't tell 0.0 from -0.0. They cover calls that return.
+- `apply`, `restore_with` and `replan` compare values with `==`. So for other types, a value that a merge or a division discards may only be `==` to the one that you were shown.
+- Your own code can still panic, as a sum that overflows in your `settle_with` function would.
+- A function that's passed to `settle_with` is stood in for by two, in proved.stet. One gives any answer for any candidates, and the other gives any answer at any turn. One that's passed to `divide_with` is only stood in for by the first kind.
+
+### What's only tested
+- How `normalize` runs the steps, and what each does to text. The proofs go by whatever it returns.
+- That each part of a divided split gets the value that you gave it, as a merge's candidate and after `apply` or `restore_with`. It's only proved that the plan records your values.
+- That a plan isn't refused as stale when the map hasn't changed.
+- That each use adds exactly 1 to the map's number of uses, and that `remove` and `apply` leave that number alone.
+- That `divide_with` asks just once about each undivided split, and in order.
+- The order in which a plan lists things, which `Refusal` or `Uncorrectable` you get, which fault a `Damage` names, and the wording of messages.
+- That planning, applying and correcting don't stop the program when the map is full.
+- The names in the JSON form, that a member with any other name is refused, and JSON for values other than Int, including their versions.
+
+The tests compare the package with slow models, for any order of storing, correcting, settling, dividing, replanning and restoring, and for edited and arbitrary snapshots. They try the steps for spaces, punctuation, case and accents on all of Unicode. The scripts in test/ and slow/ try maps of up to a million spellings. They also add the package to a new project, where they run this page's examples, use other types of value, upgrade a saved value and release programs that rely on a rule.
 
 ### Relying on a rule
 Your program can rely on these rules, in a claim of its own or to show that it can't panic, as with `tags.key("Go") else panic("it was just put")`. Your release then proves some of the package's claims again, for your type of value. The first time, that takes a minute or two if the program makes plans.
@@ -284,28 +369,14 @@ fn reset(edit tags: SpellMap<Int>, typed: Str) { tags.get_or_insert(typed, 0) = 
 
 fn main() {
   var tags = SpellMap<Int>.new([])
-  show_stored(edit tags, "Go")  // Go
+  show_stored(edit tags, "Go")
   tags.apply(tags.plan([:fold_case]))
   tags.correct("Go", "GO")
   reset(edit tags, "go")
 }
 ```
+```console relying_runs
+$ stet run
+Go
+```
 A program that makes every call has been released with integers, floats, texts, sets, lists, records and a type with its own `equals`. But that a key is still there after you've applied a plan has only been relied on for the first three, and for sets its proof may not be found. If a proof isn't found, you can still release by not relying on it. Write `must only panic explicitly` in place of `must not panic`, and `tested claim` in place of your own `claim`.
-
-### Where the proofs stop
-- The rules above are proved for maps of Int, and those about a map's `plan`, `keep`, `divide`, `apply`, `snapshot`, `restore` and `restore_with` for F64 too, where `==` can't tell 0.0 from -0.0. They cover calls that return.
-- `apply`, `restore_with` and `replan` compare values with `==`. So for other types, a value that a merge or a division discards may only be `==` to the one that you were shown.
-- Your own code can still panic, as a sum that overflows in your `settle_with` function would.
-- A function that's passed to `settle_with` is stood in for by two, in proved.stet. One gives any answer for any candidates, and the other gives any answer at any turn. One that's passed to `divide_with` is only stood in for by the first kind.
-
-### What's only tested
-- How `normalize` runs the steps, and what each does to text. The proofs go by whatever it returns.
-- That each part of a divided split gets the value that you gave it, as a merge's candidate and after `apply` or `restore_with`. It's only proved that the plan records your values.
-- That a plan isn't refused as stale when the map hasn't changed.
-- That each use adds exactly 1 to the map's number of uses, and that `remove` and `apply` leave that number alone.
-- That `divide_with` asks just once about each undivided split, and in order.
-- The order in which a plan lists things, which `Refusal` or `Uncorrectable` you get, which fault a `Damage` names, and the wording of messages.
-- That planning, applying and correcting don't stop the program when the map is full.
-- The names in the JSON form, that a member with any other name is refused, and JSON for values other than Int, including their versions.
-
-normalization.tests tries the steps for spaces, punctuation, case and accents on all of Unicode. tests/model.tests compares the package with a slow model, and tests/sessions.tests does so for any order of settling, dividing, editing and replanning. Both correct spellings and save and restore the map along the way, and tests/snapshot_model.tests tries edited and arbitrary snapshots. test/large.stet, test/large_snapshots.stet and test/large_corrections.stet try it at size. test/examples.sh, test/saving.sh and test/value_types.sh add it to a new project, and there run the examples above and maps of other types. test/versions.sh upgrades a value that was saved inside a user's record. test/releasing.sh releases programs that rely on a rule, and slow/releasing.sh does so with every call and several types.
